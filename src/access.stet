@@ -1,0 +1,55 @@
+// Who may call the server. Each token makes its holder a producer, a worker or an operator.
+import error
+import settings
+import server/auth
+import server/config
+import server/http { SignedIn }
+import server/verbs
+
+type Role = producer | worker | operator
+
+pub type Tokens { producers: config.Tokens, workers: config.Tokens, operators: config.Tokens }
+
+// The library takes callers with one name for one user, so no name may have two roles.
+pub fn tokens_from_env() -> Tokens {
+  producers = config.tokens_from_env("PRODUCER_TOKENS")
+  workers = config.tokens_from_env("WORKER_TOKENS")
+  operators = config.tokens_from_env("OPERATOR_TOKENS")
+  if overlap(workers, producers) {
+    fail settings.invalid("WORKER_TOKENS", "it shares a name or a token with PRODUCER_TOKENS")
+  }
+
+  if overlap(operators, producers) or overlap(operators, workers) {
+    fail settings.invalid("OPERATOR_TOKENS", "it shares a name or a token with another role")
+  }
+
+  Tokens { producers, workers, operators }
+}
+
+fn overlap(some_tokens: config.Tokens, others: config.Tokens) -> Bool {
+  some_tokens.overlaps(others) or some_tokens.names().any(name => others.has(name))
+}
+
+pub fn Tokens.sign_in(self, request: http.SignInRequest) -> auth.SignIn<Text> {
+  if auth.verify_token(request.bearer(), @producers) is some(holder) {
+    return auth.by_proof(holder, Int(Role.producer))
+  }
+
+  if auth.verify_token(request.bearer(), @workers) is some(holder) {
+    return auth.by_proof(holder, Int(Role.worker))
+  }
+
+  auth.by_proof(auth.verify_token(request.bearer(), @operators), Int(Role.operator))
+}
+
+fn has_role(caller: SignedIn<Text>, role: Role) -> Bool { caller.role == Int(role) }
+
+pub check Producer { pub caller: SignedIn<Text> }
+
+pub Producer is verbs.Caller<Text> {
+  checks = ["producer"]
+  fn admit(take by: SignedIn<Text>, _given: (), edit _tx: verbs.NoDatabase) -> Producer {
+    if not has_role(by, :producer) { fail error.forbidden() }
+    Producer { caller: by }
+  }
+}

@@ -1,0 +1,12 @@
+// The callers that the scenes use, and their usual requests.
+import server/scenarios { TestClient, as_user }
+
+pub const token_settings: List<Text> = [
+  "PRODUCER_TOKENS=shop:shop-0123456789abcdef,blog:blog-0123456789abcdef",
+  "WORKER_TOKENS=wes:wes-0123456789abcdef,wanda:wanda-0123456789abcdef",
+  "OPERATOR_TOKENS=olga:olga-0123456789abcdef",
+]
+
+pub fn client(name: Str) -> TestClient {
+  as_user(name).with_header("authorization", "Bearer {name}-0123456789abcdef")
+}

@@ -1,0 +1,45 @@
+// A job queue that retries failures, and pauses a kind of job while most of its attempts fail.
+// NOTES.md lists the rules that must always hold, and `State.rules` in state.stet enforces them.
+
+import cores
+import settings
+import system
+import server/config
+import server/http
+import server/saved_state
+import server/saved_state_disk
+import ./access
+import ./routes
+import ./state { database }
+
+fn add_routes(edit router: http.Router<Text>) {
+  routes.add_routes(edit router)
+  router.health("/healthz", () => true)
+}
+
+// One producer may submit all of a team's jobs, each with a key. The keys are kept on disk.
+const store_options = saved_state.Options { max_idempotency_keys_per_caller: system.no_limit }
+
+fn main() {
+  system.private_file_modes()  // so that this machine's other users can't read what it saves
+  host = settings.host("HOST") else "127.0.0.1"
+  port = settings.port("PORT") else 8080
+  tokens = access.tokens_from_env()
+  http_config = http.Config { max_body: 256 << 10, logged_params: ["id"] }
+
+  // Check the settings first, since opening the data may upgrade it, and that can't be undone.
+  http_config.validate(host)
+  with saved_state.Store = saved_state_disk.open(database, store_options) {
+    cores.each(config.core_count(port), _ => {
+      http.serve(
+        host,
+        port,
+        http_config,
+        request => tokens.sign_in(request),
+        http.coded_errors,
+        add_routes,
+        store: database.upkeep(),
+      )
+    })
+  }
+}

@@ -1,0 +1,22 @@
+// The stored data, and the rules that every change to it has to follow.
+import server/saved_state { Tx }
+import server/store
+import ./job { Job }
+
+// Jobs are kept for good, so whatever grows with them is on disk.
+pub type State {
+  pub jobs: store.Table<Text, Job, store.OnDisk> = store.Table(),  // by id
+}
+
+pub State is store.Tables
+
+pub const database = saved_state.Database<State>.new()
+
+pub State is saved_state.Stored {
+  fn rules(before: State, after: State, edit tx: Tx) {
+    State { jobs } = after
+
+    none_lost = jobs.all_changes(before.jobs, (_, _, new_job) => new_job is not none)
+    tx.guard_rule("no job is lost", none_lost)
+  }
+}
