@@ -5,6 +5,7 @@ import server/auth
 import server/config
 import server/http { SignedIn }
 import server/verbs
+import ./job { Job }
 
 type Role = producer | worker | operator
 
@@ -52,4 +53,19 @@ pub Producer is verbs.Caller<Text> {
     if not has_role(by, :producer) { fail error.forbidden() }
     Producer { caller: by }
   }
+}
+
+// An operator, or a producer who is asking about a job of their own.
+pub check Reader { caller: SignedIn<Text> }
+
+pub Reader is verbs.Caller<Text> {
+  checks = ["producer or operator"]
+  fn admit(take by: SignedIn<Text>, _given: (), edit _tx: verbs.NoDatabase) -> Reader {
+    if not has_role(by, :producer) and not has_role(by, :operator) { fail error.forbidden() }
+    Reader { caller: by }
+  }
+}
+
+pub fn Reader.may_see(self, job: Job) -> Bool {
+  has_role(@caller, :operator) or job.producer == @caller.id
 }

@@ -1,4 +1,5 @@
 // The callers that the scenes use, and their usual requests.
+import json
 import server/scenarios { TestClient, as_user }
 
 pub const token_settings: List<Text> = [
@@ -9,4 +10,10 @@ pub const token_settings: List<Text> = [
 
 pub fn client(name: Str) -> TestClient {
   as_user(name).with_header("authorization", "Bearer {name}-0123456789abcdef")
+}
+
+// Returns the new job's id.
+pub fn submit(kind: Str, priority: Int = 50, max_attempts: Int = 5) -> Text {
+  body = json.object().put("kind", kind).put("payload", "chore").put("priority", priority)
+  client("shop").post("/jobs", body.put("max_attempts", max_attempts).finish()).text_at("id")
 }

@@ -14,6 +14,9 @@ fn is_kind_name(name: Str) -> Bool {
 pub type Priority = Int where 0 <= it <= 100  // A higher one goes first.
 pub type MaxAttempts = Int where 1 <= it <= 100
 
+// The four ways in which a job is counted.
+pub type Stage = waiting | running | done | parked
+
 pub type Status = waiting(ready_at: Moment)
 
 pub data Job {
@@ -23,4 +26,10 @@ pub data Job {
   producer: Text,
   submitted_at: Moment,
   status: Status,
+}
+
+pub fn Job.stage(self) -> Stage {
+  match @status {
+    :waiting(_) => :waiting
+  }
 }

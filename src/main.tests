@@ -1,28 +1,30 @@
 // These tests run the real server on a simulated network, disk and clock.
 import server/scenarios { anonymous, kill, start }
-import ./clients { client, token_settings }
+import ./clients { client, submit, token_settings }
 
 with scenarios
+
+const mail_job = `{"kind":"mail","payload":1}`
 
 fn with_server(scene: fn()) { scenarios.run(main, settings: token_settings, scene) }
 
 test "a submission that's repeated with its key makes one job, even across a crash" {
   with_server(() => {
     shop = client("shop").with_header("idempotency-key", "order-17")
-    first = shop.post("/jobs", `{"kind":"mail"}`)
+    first = shop.post("/jobs", mail_job)
     expect first.status() == 201
     kill()
     start([])
-    expect shop.post("/jobs", `{"kind":"mail"}`).text_at("id") == first.text_at("id")
+    expect shop.post("/jobs", mail_job).text_at("id") == first.text_at("id")
   })
 }
 
 test "only a producer may submit" {
   with_server(() => {
-    expect anonymous().post("/jobs", `{"kind":"mail"}`).status() == 401
-    expect client("stranger").post("/jobs", `{"kind":"mail"}`).status() == 401
-    expect client("wes").post("/jobs", `{"kind":"mail"}`).status() == 403
-    expect client("olga").post("/jobs", `{"kind":"mail"}`).status() == 403
+    expect anonymous().post("/jobs", mail_job).status() == 401
+    expect client("stranger").post("/jobs", mail_job).status() == 401
+    expect client("wes").post("/jobs", mail_job).status() == 403
+    expect client("olga").post("/jobs", mail_job).status() == 403
   })
 }
 
@@ -38,7 +40,28 @@ test "a submission that's out of range is refused" {
       `"kind":"mail","max_attempts":0`,
       `"kind":"mail","max_attempts":101`,
     ] {
-      expect client("shop").post("/jobs", "\{{fields}}").status() == 400
+      expect client("shop").post("/jobs", "\{\"payload\":1,{fields}}").status() == 400
     }
+  })
+}
+
+test "a job's payload comes back exactly as it was sent" {
+  with_server(() => {
+    payload = each(`null`, `"é\n"`, `{"to":"ann","n":12345678901234567890.10,"tags":[]}`)
+    id = client("shop").post("/jobs", "\{\"kind\":\"mail\",\"payload\":{payload}}").text_at("id")
+    job = client("shop").get("/jobs/{id}")
+    expect job.body.contains("\"payload\":{payload}")
+    expect job.text_at("state") == "waiting" and job.int_at("priority") == 50
+  })
+}
+
+test "a job is shown only to its producer and to operators" {
+  with_server(() => {
+    id = submit("mail")
+    expect client("shop").get("/jobs/{id}").status() == 200
+    expect client("olga").get("/jobs/{id}").status() == 200
+    expect client("blog").get("/jobs/{id}").status() == 404
+    expect client("wes").get("/jobs/{id}").status() == 403
+    expect client("olga").get("/jobs/nothing").status() == 404
   })
 }

@@ -1,28 +1,29 @@
 // The HTTP API.
-import json { Json }
+import error
 import server/http { Created, Reply, Request, Response }
 import server/verbs { Verbs }
-import ./access { Producer }
-import ./job { Job, KindName, MaxAttempts, Priority }
+import ./access { Producer, Reader }
+import ./queue { NewJob }
 import ./state { database }
+import ./views { JobView }
 
-pub fn add_routes(edit router: http.Router<Text>) { router.write("POST /jobs", submit) }
-
-data NewJob is Json { kind: KindName, priority: Priority = 50, max_attempts: MaxAttempts = 5 }
-data Submitted is Json { id: Text }
+pub fn add_routes(edit router: http.Router<Text>) {
+  router.write("POST /jobs", submit)
+  router.read("GET /jobs/:id", show_job)
+}
 
 fn submit(producer: Producer, request: Request, new: NewJob) -> Response {
   database.write(request, producer.caller, (state, tx) => {
     id = tx.new_id()
-    state.jobs.insert(id, Job {
-      kind: new.kind,
-      priority: new.priority,
-      max_attempts: new.max_attempts,
-      producer: tx.user_id,
-      submitted_at: tx.now,
-      status: :waiting(tx.now),
-    })
+    job = queue.submit(edit state, id, new, tx.user_id, tx.now)
+    Created(views.of_job(id, job)).respond()
+  })
+}
 
-    Created(Submitted { id }).respond()
+fn show_job(reader: Reader, request: Request, id: Str) -> JobView {
+  database.read(request, state => {
+    job = error.found(state.jobs.get(id))
+    if not reader.may_see(job) { fail error.not_found() }
+    JobView { ..views.of_job(id, job), payload: queue.payload_of(state, id) }
   })
 }
