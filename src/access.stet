@@ -55,6 +55,16 @@ pub Producer is verbs.Caller<Text> {
   }
 }
 
+pub check Operator { pub caller: SignedIn<Text> }
+
+pub Operator is verbs.Caller<Text> {
+  checks = ["operator"]
+  fn admit(take by: SignedIn<Text>, _given: (), edit _tx: verbs.NoDatabase) -> Operator {
+    if not has_role(by, :operator) { fail error.forbidden() }
+    Operator { caller: by }
+  }
+}
+
 // An operator, or a producer who is asking about a job of their own.
 pub check Reader { caller: SignedIn<Text> }
 

@@ -65,3 +65,21 @@ test "a job is shown only to its producer and to operators" {
     expect client("olga").get("/jobs/nothing").status() == 404
   })
 }
+
+test "operators see the counts of each kind, and their totals" {
+  with_server(() => {
+    for kind in ["mail", "thumbnail", "mail"] { _ = submit(kind) }
+    olga = client("olga")
+    expect olga.get("/totals").body
+      == `{"submitted":3,"counts":{"waiting":3,"running":0,"done":0,"parked":0}}`
+    expect olga.get("/kinds/mail").int_at("counts.waiting") == 2
+    expect olga.get("/kinds/video").status() == 404
+
+    first = olga.get("/kinds?limit=1")
+    expect first.int_at("items.size") == 1 and first.text_at("items.0.name") == "mail"
+    expect olga.get("/kinds?cursor={first.text_at("next")}").text_at("items.0.name") == "thumbnail"
+    for path in ["/totals", "/kinds", "/kinds/mail"] {
+      expect client("shop").get(path).status() == 403 and client("wes").get(path).status() == 403
+    }
+  })
+}

@@ -1,8 +1,13 @@
 // What producers, workers and operators do to the stored queue. Each function is a part of one
 // change.
+import error
 import json { Json, RawJson }
 import ./job { Job, KindName, MaxAttempts, Priority }
+import ./kind { Kind }
 import ./state { State }
+
+// Kinds are kept in memory, so a producer that put an id in each kind's name could fill it.
+const max_kinds = 10_000
 
 pub data NewJob is Json {
   kind: KindName,
@@ -12,6 +17,15 @@ pub data NewJob is Json {
 }
 
 pub fn submit(edit state: State, id: Str, new: NewJob, producer: Str, now: Moment) -> Job {
+  if not state.kinds.has(new.kind) and state.kinds.size() >= max_kinds {
+    fail error.conflict("There are already {max_kinds} kinds of job.", code: "too_many_kinds")
+  }
+
+  var kind = state.kinds.get(new.kind) else Kind {}
+  kind.submitted += 1
+  kind.counts.add(:waiting, 1)
+  state.kinds.put(new.kind, kind)
+
   job = Job {
     kind: new.kind,
     priority: new.priority,

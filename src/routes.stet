@@ -2,14 +2,17 @@
 import error
 import server/http { Created, Reply, Request, Response }
 import server/verbs { Verbs }
-import ./access { Producer, Reader }
+import ./access { Operator, Producer, Reader }
 import ./queue { NewJob }
 import ./state { database }
-import ./views { JobView }
+import ./views { JobView, KindView, Page, Totals }
 
 pub fn add_routes(edit router: http.Router<Text>) {
   router.write("POST /jobs", submit)
   router.read("GET /jobs/:id", show_job)
+  router.read("GET /kinds", list_kinds)
+  router.read("GET /kinds/:name", show_kind)
+  router.read("GET /totals", show_totals)
 }
 
 fn submit(producer: Producer, request: Request, new: NewJob) -> Response {
@@ -26,4 +29,23 @@ fn show_job(reader: Reader, request: Request, id: Str) -> JobView {
     if not reader.may_see(job) { fail error.not_found() }
     JobView { ..views.of_job(id, job), payload: queue.payload_of(state, id) }
   })
+}
+
+type PageSize = Int where 1 <= it <= 500
+data Paging is http.Query { cursor: Text = "", limit: PageSize = 100 }
+
+fn list_kinds(_: Operator, request: Request, paging: Paging) -> Page<KindView> {
+  database.read(request, state => {
+    kinds = state.kinds.all()
+    page = kinds.page(paging.cursor, paging.limit, (name, kind) => some(views.of_kind(name, kind)))
+    Page { items: page.items, next: page.next }
+  })
+}
+
+fn show_kind(_: Operator, request: Request, name: Str) -> KindView {
+  database.read(request, state => views.of_kind(name, error.found(state.kinds.get(name))))
+}
+
+fn show_totals(_: Operator, request: Request) -> Totals {
+  database.read(request, state => views.totals_of(state.kinds.all().values()))
 }

@@ -1,13 +1,15 @@
 // The stored data, and the rules that every change to it has to follow.
 import server/saved_state { Tx }
 import server/store
-import ./job { Job }
+import ./job { Job, Stage }
+import ./kind { Kind }
 
 // Jobs are kept for good, so whatever grows with them is on disk.
 pub type State {
   pub jobs: store.Table<Text, Job, store.OnDisk> = store.Table(),  // by id
   // Each job's JSON, which is apart so that it isn't written again at each attempt.
   pub payloads: store.Table<Text, Text, store.OnDisk> = store.Table(),
+  pub kinds: store.Table<Text, Kind> = store.Table(),  // by name
 }
 
 pub State is store.Tables
@@ -16,12 +18,38 @@ pub const database = saved_state.Database<State>.new()
 
 pub State is saved_state.Stored {
   fn rules(before: State, after: State, edit tx: Tx) {
-    State { jobs, payloads } = after
+    State { jobs, payloads, kinds: _ } = after
 
     none_lost = jobs.all_changes(before.jobs, (_, _, new_job) => new_job is not none)
     tx.guard_rule("no job is lost", none_lost)
 
     payloads_fixed = payloads.all_old_rows(before.payloads, _ => false)
     tx.guard_rule("a payload never changes", payloads_fixed)
+
+    counted_once = counts_follow(before, after, :waiting)
+      and counts_follow(before, after, :running)
+      and counts_follow(before, after, :done)
+      and counts_follow(before, after, :parked)
+      and after.jobs.totals_match(
+        before.jobs,
+        key: job => job.kind,
+        amount: _ => 1,
+        totals: after.kinds,
+        totals_before: before.kinds,
+        total: kind => kind.submitted,
+      )
+    tx.guard_rule("every submitted job is counted exactly once", counted_once)
   }
+}
+
+// Returns whether each kind's count for this stage has moved by as much as its jobs have.
+inline fn counts_follow(before: State, after: State, stage: Stage) -> Bool {
+  after.jobs.totals_match(
+    before.jobs,
+    key: job => job.kind,
+    amount: job => if job.stage() == stage { 1 } else { 0 },
+    totals: after.kinds,
+    totals_before: before.kinds,
+    total: kind => kind.counts.at(stage),
+  )
 }

@@ -1,6 +1,7 @@
 // The JSON that the API sends. A field that doesn't apply is left out.
 import json { Json, RawJson }
 import ./job { Job, Stage }
+import ./kind { Counts, Kind }
 
 pub data JobView is Json {
   id: Text,
@@ -31,3 +32,26 @@ pub fn of_job(id: Str, job: Job) -> JobView {
 
   view
 }
+
+pub data KindView is Json { name: Text, submitted: Int, counts: Counts }
+
+pub fn of_kind(name: Str, kind: Kind) -> KindView {
+  KindView { name, submitted: kind.submitted, counts: kind.counts }
+}
+
+pub data Totals is Json { submitted: Int = 0, counts: Counts = Counts {} }
+
+pub fn totals_of(kinds: [Kind]) -> Totals {
+  var totals = Totals {}
+  for kind in kinds {
+    totals.submitted += kind.submitted
+    for stage in Stage.all { totals.counts.add(stage, kind.counts.at(stage)) }
+  }
+
+  totals
+}
+
+// `next` is the cursor for the following page, if there is one.
+pub data Page<T> { items: List<T>, next: Text? }
+
+pub Page<T: Json> is Json

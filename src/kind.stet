@@ -1,0 +1,25 @@
+// What's kept for each kind of job.
+import json { Json }
+import ./job { Stage }
+
+pub data Counts is Json { waiting: Int = 0, running: Int = 0, done: Int = 0, parked: Int = 0 }
+
+pub fn Counts.at(self, stage: Stage) -> Int {
+  match stage {
+    :waiting => @waiting
+    :running => @running
+    :done => @done
+    :parked => @parked
+  }
+}
+
+pub fn Counts.add(edit self, stage: Stage, amount: Int) {
+  match stage {
+    :waiting => @waiting += amount
+    :running => @running += amount
+    :done => @done += amount
+    :parked => @parked += amount
+  }
+}
+
+pub data Kind { submitted: Int = 0, counts: Counts = Counts {} }

@@ -1,0 +1,12 @@
+fn new_job(kind: KindName) -> NewJob { NewJob { kind, payload: json.encode_raw(1) } }
+
+test "at the limit on kinds, only a new kind is refused" {
+  var state = State {}
+  for number in 1..10_000 { state.kinds.insert("kind-{number}", Kind {}) }
+  _ = submit(edit state, "a", new_job("last"), "shop", Moment.epoch())
+  _ = submit(edit state, "b", new_job("last"), "shop", Moment.epoch())
+  expect submit(edit state, "c", new_job("extra"), "shop", Moment.epoch()) fails error.Error {
+    status: 409,
+    ..,
+  }
+}
