@@ -55,6 +55,16 @@ pub Producer is verbs.Caller<Text> {
   }
 }
 
+pub check Worker { pub caller: SignedIn<Text> }
+
+pub Worker is verbs.Caller<Text> {
+  checks = ["worker"]
+  fn admit(take by: SignedIn<Text>, _given: (), edit _tx: verbs.NoDatabase) -> Worker {
+    if not has_role(by, :worker) { fail error.forbidden() }
+    Worker { caller: by }
+  }
+}
+
 pub check Operator { pub caller: SignedIn<Text> }
 
 pub Operator is verbs.Caller<Text> {

@@ -1,6 +1,6 @@
 // The callers that the scenes use, and their usual requests.
 import json
-import server/scenarios { TestClient, as_user }
+import server/scenarios { Reply, TestClient, as_user }
 
 pub const token_settings: List<Text> = [
   "PRODUCER_TOKENS=shop:shop-0123456789abcdef,blog:blog-0123456789abcdef",
@@ -16,4 +16,9 @@ pub fn client(name: Str) -> TestClient {
 pub fn submit(kind: Str, priority: Int = 50, max_attempts: Int = 5) -> Text {
   body = json.object().put("kind", kind).put("payload", "chore").put("priority", priority)
   client("shop").post("/jobs", body.put("max_attempts", max_attempts).finish()).text_at("id")
+}
+
+pub fn claim_job(kinds: [Str], lease_seconds: Int = 300, worker: Str = "wes") -> Reply {
+  body = json.object().put("kinds", kinds).put("lease_seconds", lease_seconds)
+  client(worker).post("/claims", body.finish())
 }

@@ -11,13 +11,18 @@ fn is_kind_name(name: Str) -> Bool {
     and name.bytes.all(byte => byte.is_letter() or byte.is_digit() or "_-.:".has(byte))
 }
 
-pub type Priority = Int where 0 <= it <= 100  // A higher one goes first.
+pub const top_priority = 100
+
+pub type Priority = Int where 0 <= it <= top_priority
 pub type MaxAttempts = Int where 1 <= it <= 100
 
 // The four ways in which a job is counted.
 pub type Stage = waiting | running | done | parked
 
-pub type Status = waiting(ready_at: Moment)
+// A worker's hold on a job, for one attempt.
+pub data Lease { worker: Text, started_at: Moment, ends_at: Moment }
+
+pub type Status = waiting(ready_at: Moment) | running(Lease)
 
 pub data Job {
   kind: KindName,
@@ -26,10 +31,21 @@ pub data Job {
   producer: Text,
   submitted_at: Moment,
   status: Status,
+  attempts: Int = 0,  // how many have been started, which is also the number of the latest
 }
 
 pub fn Job.stage(self) -> Stage {
   match @status {
     :waiting(_) => :waiting
+    :running(_) => :running
   }
+}
+
+pub fn Job.is_ready(self, now: Moment) -> Bool { @status is :waiting(ready_at) and ready_at <= now }
+
+pub fn Job.start(edit self, take lease: Lease) {
+  require @is_ready(lease.started_at)
+
+  @attempts += 1
+  @status = :running(lease)
 }

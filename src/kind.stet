@@ -22,4 +22,9 @@ pub fn Counts.add(edit self, stage: Stage, amount: Int) {
   }
 }
 
+pub fn Counts.move(edit self, from: Stage, to: Stage) {
+  @add(from, -1)
+  @add(to, 1)
+}
+
 pub data Kind { submitted: Int = 0, counts: Counts = Counts {} }

@@ -1,6 +1,7 @@
 // These tests run the real server on a simulated network, disk and clock.
-import server/scenarios { anonymous, kill, start }
-import ./clients { client, submit, token_settings }
+import tasks
+import server/scenarios { anonymous, kill, start, wait }
+import ./clients { claim_job, client, submit, token_settings }
 
 with scenarios
 
@@ -81,5 +82,44 @@ test "operators see the counts of each kind, and their totals" {
     for path in ["/totals", "/kinds", "/kinds/mail"] {
       expect client("shop").get(path).status() == 403 and client("wes").get(path).status() == 403
     }
+  })
+}
+
+test "jobs go out by priority and then by age, across the kinds that a worker asks for" {
+  with_server(() => {
+    low = submit("mail", 0)
+    older = submit("thumbnail", 50)
+    newer = submit("mail", 50)
+    _ = submit("mail.bulk", 100)
+    high = submit("mail", 100)
+    for id in [high, older, newer, low] {
+      job = claim_job(["mail", "video", "thumbnail"])
+      expect job.text_at("id") == id and job.text_at("payload") == "chore"
+      expect job.text_at("state") == "running" and job.int_at("lease.attempt") == 1
+    }
+
+    expect claim_job(["mail", "video", "thumbnail"]).status() == 204
+    expect client("olga").get("/totals").json_at("counts")
+      == `{"waiting":1,"running":4,"done":0,"parked":0}`
+  })
+}
+
+test "only a worker may claim, and has to name a kind and a sensible lease" {
+  with_server(() => {
+    _ = submit("mail")
+    expect claim_job(["mail"], worker: "shop").status() == 403
+    expect claim_job(["mail"], worker: "olga").status() == 403
+    expect claim_job([]).status() == 400
+    expect claim_job(["mail"], 0).status() == 400 and claim_job(["mail"], 86_401).status() == 400
+    expect claim_job(["mail"], 86_400).status() == 200
+  })
+}
+
+test "when three workers want two jobs, each job goes to one of them" {
+  with_server(() => {
+    ids = [submit("mail"), submit("mail")]
+    replies = simulate(only: [], () => tasks.map_index(3, _ => claim_job(["mail"])))
+    expect replies.count(reply => reply.status() == 204) == 1
+    for id in ids { expect replies.count(reply => reply.contains(id)) == 1 }
   })
 }

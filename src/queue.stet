@@ -2,7 +2,7 @@
 // change.
 import error
 import json { Json, RawJson }
-import ./job { Job, KindName, MaxAttempts, Priority }
+import ./job { Job, KindName, Lease, MaxAttempts, Priority }
 import ./kind { Kind }
 import ./state { State }
 
@@ -43,4 +43,19 @@ pub fn submit(edit state: State, id: Str, new: NewJob, producer: Str, now: Momen
 pub fn payload_of(state: State, id: Str) -> RawJson {
   text = state.payloads.get(id) else panic("every job is saved with a payload")
   RawJson.read_json(text) else panic("a payload was JSON when it was saved")
+}
+
+// Starts an attempt at a job that `picking.next_job` chose.
+pub fn start(edit state: State, id: Str, worker: Str, now: Moment, lease_time: Duration) -> Job {
+  var job = state.jobs.get(id) else panic("the job has just been picked")
+  var kind = kind_of(state, job)
+  job.start(Lease { worker, started_at: now, ends_at: now + lease_time })
+  kind.counts.move(:waiting, :running)
+  state.kinds.put(job.kind, kind)
+  state.jobs.put(id, job)
+  job
+}
+
+fn kind_of(state: State, job: Job) -> Kind {
+  state.kinds.get(job.kind) else panic("a kind is saved with its first job")
 }

@@ -1,8 +1,11 @@
 // The HTTP API.
 import error
+import json { Json }
 import server/http { Created, Reply, Request, Response }
 import server/verbs { Verbs }
-import ./access { Operator, Producer, Reader }
+import ./access { Operator, Producer, Reader, Worker }
+import ./job { KindName }
+import ./picking
 import ./queue { NewJob }
 import ./state { database }
 import ./views { JobView, KindView, Page, Totals }
@@ -10,6 +13,7 @@ import ./views { JobView, KindView, Page, Totals }
 pub fn add_routes(edit router: http.Router<Text>) {
   router.write("POST /jobs", submit)
   router.read("GET /jobs/:id", show_job)
+  router.write("POST /claims", claim_job)
   router.read("GET /kinds", list_kinds)
   router.read("GET /kinds/:name", show_kind)
   router.read("GET /totals", show_totals)
@@ -28,6 +32,19 @@ fn show_job(reader: Reader, request: Request, id: Str) -> JobView {
     job = error.found(state.jobs.get(id))
     if not reader.may_see(job) { fail error.not_found() }
     JobView { ..views.of_job(id, job), payload: queue.payload_of(state, id) }
+  })
+}
+
+type KindNames = List<KindName> where 1 <= it.size <= 100
+type LeaseSeconds = Int where 1 <= it <= 86_400
+data Wanted is Json { kinds: KindNames, lease_seconds: LeaseSeconds = 300 }
+
+fn claim_job(worker: Worker, request: Request, wanted: Wanted) -> Response {
+  database.write(request, worker.caller, (state, tx) => {
+    id = picking.next_job(state, wanted.kinds, tx.now) else return http.empty(204)
+    lease_time = Duration.from_seconds(wanted.lease_seconds)
+    job = queue.start(edit state, id, tx.user_id, tx.now, lease_time)
+    http.json_of(200, JobView { ..views.of_job(id, job), payload: queue.payload_of(state, id) })
   })
 }
 

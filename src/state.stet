@@ -6,7 +6,7 @@ import ./kind { Kind }
 
 // Jobs are kept for good, so whatever grows with them is on disk.
 pub type State {
-  pub jobs: store.Table<Text, Job, store.OnDisk> = store.Table(),  // by id
+  pub jobs: store.Table<Text, Job, store.OnDisk, JobIndexes> = store.Table(),  // by id
   // Each job's JSON, which is apart so that it isn't written again at each attempt.
   pub payloads: store.Table<Text, Text, store.OnDisk> = store.Table(),
   pub kinds: store.Table<Text, Kind> = store.Table(),  // by name
@@ -15,6 +15,17 @@ pub type State {
 pub State is store.Tables
 
 pub const database = saved_state.Database<State>.new()
+
+pub data JobIndexes {
+  // Waiting jobs, by kind, then by negated priority, and then by when they're ready.
+  by_urgency: store.Index<(Text, Int, Moment)>,
+}
+
+pub JobIndexes is store.Indexes<Text, Job> {
+  fn add_keys(edit self, _id: Text, job: Job) {
+    if job.status is :waiting(ready_at) { @by_urgency.add((job.kind, -job.priority, ready_at)) }
+  }
+}
 
 pub State is saved_state.Stored {
   fn rules(before: State, after: State, edit tx: Tx) {
@@ -39,6 +50,14 @@ pub State is saved_state.Stored {
         total: kind => kind.submitted,
       )
     tx.guard_rule("every submitted job is counted exactly once", counted_once)
+
+    in_order = jobs.all_changes(before.jobs, (_, old_job, new_job) => {
+      job = new_job else return true
+      was = old_job else return job.stage() == :waiting and job.attempts == 0
+      is_one_step(was, job, tx.now)
+    })
+
+    tx.guard_rule("a job has one worker at a time, and never runs once it's done", in_order)
   }
 }
 
@@ -52,4 +71,11 @@ inline fn counts_follow(before: State, after: State, stage: Stage) -> Bool {
     totals_before: before.kinds,
     total: kind => kind.counts.at(stage),
   )
+}
+
+fn is_one_step(was: Job, job: Job, now: Moment) -> Bool {
+  match (was.status, job.status) {
+    (:waiting(ready_at), :running(_)) => ready_at <= now and job.attempts == was.attempts + 1
+    else => job == was
+  }
 }

@@ -1,6 +1,8 @@
 // These tests break each rule in `State.rules` on purpose. The routes never do, so nothing else
 // would notice if a rule were weakened or removed.
 
+import ./job { Lease }
+
 const start = Moment.epoch()
 
 const waiting_job = Job {
@@ -11,6 +13,9 @@ const waiting_job = Job {
   submitted_at: start,
   status: :waiting(start),
 }
+
+const lease = Lease { worker: "wes", started_at: start, ends_at: start + 5m }
+const running_job = Job { ..waiting_job, status: :running(lease), attempts: 1 }
 
 // Returns a State that has just this job, under the id "a".
 fn state_with(job: Job) -> State {
@@ -28,6 +33,14 @@ fn broken_by(before: State, make_edit: fn(edit State)) -> Text {
   make_edit(edit after)
   saved_state.run_rules(before, after, edit tx)
   if tx.broken_rule is some(rule) { "{rule.text()}" } else { "" }
+}
+
+// Returns the rule that's broken if `was` becomes `job`, with the counts kept right.
+fn broken_by_step(was: Job, job: Job) -> Text {
+  broken_by(state_with(was), state => {
+    state.jobs.put("a", job)
+    _ = state.kinds.update("mail", kind => kind.counts.move(was.stage(), job.stage()))
+  })
 }
 
 test "no job is lost" {
@@ -51,4 +64,16 @@ test "every submitted job is counted exactly once" {
   expect broken_by(before, state => {
     _ = state.kinds.update("mail", kind => { kind.submitted += 1 })
   }) == rule
+}
+
+const step_rule = "a job has one worker at a time, and never runs once it's done"
+
+test "a job starts only when it's ready, and only once" {
+  expect broken_by_step(waiting_job, running_job) == ""
+  expect broken_by_step(Job { ..waiting_job, status: :waiting(start + 1ms) }, running_job)
+    == step_rule
+  expect broken_by_step(waiting_job, Job { ..running_job, attempts: 0 }) == step_rule
+
+  stolen = Job { ..running_job, status: :running(Lease { ..lease, worker: "wanda" }), attempts: 2 }
+  expect broken_by_step(running_job, stolen) == step_rule
 }

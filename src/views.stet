@@ -11,9 +11,13 @@ pub data JobView is Json {
   submitted_at: Moment,
   state: Stage,
   max_attempts: Int,
+  attempts: Int,
   ready_at: Moment? = none,
+  lease: LeaseView? = none,
   payload: RawJson? = none,
 }
+
+pub data LeaseView { attempt: Int, worker: Text, started_at: Moment, ends_at: Moment }
 
 pub fn of_job(id: Str, job: Job) -> JobView {
   var view = JobView {
@@ -24,10 +28,17 @@ pub fn of_job(id: Str, job: Job) -> JobView {
     submitted_at: job.submitted_at,
     state: job.stage(),
     max_attempts: job.max_attempts,
+    attempts: job.attempts,
   }
 
   match job.status {
     :waiting(ready_at) => view.ready_at = ready_at
+    :running(lease) => view.lease = LeaseView {
+      attempt: job.attempts,
+      worker: lease.worker,
+      started_at: lease.started_at,
+      ends_at: lease.ends_at,
+    }
   }
 
   view
