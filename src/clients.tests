@@ -22,3 +22,11 @@ pub fn claim_job(kinds: [Str], lease_seconds: Int = 300, worker: Str = "wes") ->
   body = json.object().put("kinds", kinds).put("lease_seconds", lease_seconds)
   client(worker).post("/claims", body.finish())
 }
+
+// Reports on the attempt that a claim's reply began.
+pub fn report(claimed: Reply, outcome: Str, worker: Str = "wes") -> Reply {
+  path = "/jobs/{claimed.text_at("id")}/attempts/{claimed.int_at("lease.attempt")}"
+  client(worker).put(path, json.object().put("outcome", outcome).finish())
+}
+
+pub fn show(id: Str) -> Reply { client("olga").get("/jobs/{id}") }

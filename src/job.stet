@@ -22,7 +22,10 @@ pub type Stage = waiting | running | done | parked
 // A worker's hold on a job, for one attempt.
 pub data Lease { worker: Text, started_at: Moment, ends_at: Moment }
 
-pub type Status = waiting(ready_at: Moment) | running(Lease)
+pub type Outcome = success | temporary_failure | permanent_failure
+pub type ParkedFor = too_many_failures | permanent_failure
+
+pub type Status = waiting(ready_at: Moment) | running(Lease) | done | parked(ParkedFor)
 
 pub data Job {
   kind: KindName,
@@ -32,12 +35,15 @@ pub data Job {
   submitted_at: Moment,
   status: Status,
   attempts: Int = 0,  // how many have been started, which is also the number of the latest
-}
+  attempts_left: Int,
+} where 0 <= attempts_left <= max_attempts and (attempts_left > 0 or status is :parked(_))
 
 pub fn Job.stage(self) -> Stage {
   match @status {
     :waiting(_) => :waiting
     :running(_) => :running
+    :done => :done
+    :parked(_) => :parked
   }
 }
 
@@ -48,4 +54,28 @@ pub fn Job.start(edit self, take lease: Lease) {
 
   @attempts += 1
   @status = :running(lease)
+}
+
+// Returns the job as it is once its attempt has ended. Only a failure uses up an attempt.
+pub fn Job.after_attempt(self, outcome: Outcome, now: Moment) -> Job {
+  require @status is :running(_)
+
+  attempts_left = if outcome == :success { @attempts_left } else { @attempts_left - 1 }
+  status: Status = match outcome {
+    :success => :done
+    :permanent_failure => :parked(:permanent_failure)
+    :temporary_failure if attempts_left == 0 => :parked(:too_many_failures)
+    :temporary_failure => :waiting(now + retry_delay(@max_attempts - @attempts_left))
+  }
+
+  Job { ..self, status, attempts_left }
+}
+
+const first_delay = 10s
+const longest_delay = 1h
+
+fn retry_delay(earlier_failures: Int) -> Duration {
+  var delay = first_delay
+  for _ in 0..earlier_failures { delay = min(delay * 2, longest_delay) }
+  delay
 }

@@ -2,7 +2,7 @@
 // change.
 import error
 import json { Json, RawJson }
-import ./job { Job, KindName, Lease, MaxAttempts, Priority }
+import ./job { Job, KindName, Lease, MaxAttempts, Outcome, Priority }
 import ./kind { Kind }
 import ./state { State }
 
@@ -33,6 +33,7 @@ pub fn submit(edit state: State, id: Str, new: NewJob, producer: Str, now: Momen
     producer,
     submitted_at: now,
     status: :waiting(now),
+    attempts_left: new.max_attempts,
   }
 
   state.jobs.insert(id, job)
@@ -51,6 +52,32 @@ pub fn start(edit state: State, id: Str, worker: Str, now: Moment, lease_time: D
   var kind = kind_of(state, job)
   job.start(Lease { worker, started_at: now, ends_at: now + lease_time })
   kind.counts.move(:waiting, :running)
+  state.kinds.put(job.kind, kind)
+  state.jobs.put(id, job)
+  job
+}
+
+// A worker's word on how one of its attempts went.
+pub data Report { worker: Text, attempt: Int, outcome: Outcome }
+
+pub fn report(edit state: State, id: Str, sent: Report, now: Moment) -> Job {
+  job = error.found(state.jobs.get(id))
+  if not 1 <= sent.attempt <= job.attempts { fail error.not_found() }
+  if sent.attempt != job.attempts { fail attempt_ended() }
+  :running(lease) = job.status else fail attempt_ended()
+  if lease.worker != sent.worker { fail error.forbidden() }
+  end_attempt(edit state, id, sent.outcome, now)
+}
+
+fn attempt_ended() -> error.Error {
+  error.conflict("That attempt has already ended.", code: "attempt_ended")
+}
+
+fn end_attempt(edit state: State, id: Str, outcome: Outcome, now: Moment) -> Job {
+  was = state.jobs.get(id) else panic("a job that's running is there")
+  var kind = kind_of(state, was)
+  job = was.after_attempt(outcome, now)
+  kind.counts.move(:running, job.stage())
   state.kinds.put(job.kind, kind)
   state.jobs.put(id, job)
   job

@@ -4,9 +4,9 @@ import json { Json }
 import server/http { Created, Reply, Request, Response }
 import server/verbs { Verbs }
 import ./access { Operator, Producer, Reader, Worker }
-import ./job { KindName }
+import ./job { KindName, Outcome }
 import ./picking
-import ./queue { NewJob }
+import ./queue { NewJob, Report }
 import ./state { database }
 import ./views { JobView, KindView, Page, Totals }
 
@@ -14,6 +14,7 @@ pub fn add_routes(edit router: http.Router<Text>) {
   router.write("POST /jobs", submit)
   router.read("GET /jobs/:id", show_job)
   router.write("POST /claims", claim_job)
+  router.write("PUT /jobs/:id/attempts/:attempt", report)
   router.read("GET /kinds", list_kinds)
   router.read("GET /kinds/:name", show_kind)
   router.read("GET /totals", show_totals)
@@ -45,6 +46,16 @@ fn claim_job(worker: Worker, request: Request, wanted: Wanted) -> Response {
     lease_time = Duration.from_seconds(wanted.lease_seconds)
     job = queue.start(edit state, id, tx.user_id, tx.now, lease_time)
     http.json_of(200, JobView { ..views.of_job(id, job), payload: queue.payload_of(state, id) })
+  })
+}
+
+data Ending is Json { outcome: Outcome }
+
+fn report(worker: Worker, request: Request, id: Str, attempt: Int, ending: Ending) -> Response {
+  database.write(request, worker.caller, (state, tx) => {
+    tx.allow_when_full()  // The work has been done, and would be done again if this were refused.
+    sent = Report { worker: tx.user_id, attempt, outcome: ending.outcome }
+    http.json_of(200, views.of_job(id, queue.report(edit state, id, sent, tx.now)))
   })
 }
 

@@ -76,6 +76,7 @@ inline fn counts_follow(before: State, after: State, stage: Stage) -> Bool {
 fn is_one_step(was: Job, job: Job, now: Moment) -> Bool {
   match (was.status, job.status) {
     (:waiting(ready_at), :running(_)) => ready_at <= now and job.attempts == was.attempts + 1
+    (:running(_), :waiting(_) | :done | :parked(_)) => job.attempts == was.attempts
     else => job == was
   }
 }

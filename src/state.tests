@@ -12,6 +12,7 @@ const waiting_job = Job {
   producer: "shop",
   submitted_at: start,
   status: :waiting(start),
+  attempts_left: 3,
 }
 
 const lease = Lease { worker: "wes", started_at: start, ends_at: start + 5m }
@@ -76,4 +77,12 @@ test "a job starts only when it's ready, and only once" {
 
   stolen = Job { ..running_job, status: :running(Lease { ..lease, worker: "wanda" }), attempts: 2 }
   expect broken_by_step(running_job, stolen) == step_rule
+}
+
+test "a job that's done never runs again, and one that never ran isn't done" {
+  done_job = Job { ..running_job, status: :done }
+  expect broken_by_step(running_job, done_job) == ""
+  expect broken_by_step(done_job, Job { ..running_job, attempts: 2 }) == step_rule
+  expect broken_by_step(done_job, Job { ..waiting_job, attempts: 1 }) == step_rule
+  expect broken_by_step(waiting_job, Job { ..waiting_job, status: :done }) == step_rule
 }

@@ -1,6 +1,6 @@
 // The JSON that the API sends. A field that doesn't apply is left out.
 import json { Json, RawJson }
-import ./job { Job, Stage }
+import ./job { Job, ParkedFor, Stage }
 import ./kind { Counts, Kind }
 
 pub data JobView is Json {
@@ -12,8 +12,10 @@ pub data JobView is Json {
   state: Stage,
   max_attempts: Int,
   attempts: Int,
+  attempts_left: Int,
   ready_at: Moment? = none,
   lease: LeaseView? = none,
+  parked_for: ParkedFor? = none,
   payload: RawJson? = none,
 }
 
@@ -29,6 +31,7 @@ pub fn of_job(id: Str, job: Job) -> JobView {
     state: job.stage(),
     max_attempts: job.max_attempts,
     attempts: job.attempts,
+    attempts_left: job.attempts_left,
   }
 
   match job.status {
@@ -39,6 +42,8 @@ pub fn of_job(id: Str, job: Job) -> JobView {
       started_at: lease.started_at,
       ends_at: lease.ends_at,
     }
+    :done => {}
+    :parked(reason) => view.parked_for = reason
   }
 
   view
