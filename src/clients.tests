@@ -30,3 +30,4 @@ pub fn report(claimed: Reply, outcome: Str, worker: Str = "wes") -> Reply {
 }
 
 pub fn show(id: Str) -> Reply { client("olga").get("/jobs/{id}") }
+pub fn history(id: Str) -> Reply { client("olga").get("/jobs/{id}/attempts") }

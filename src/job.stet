@@ -38,6 +38,9 @@ pub data Job {
   attempts_left: Int,
 } where 0 <= attempts_left <= max_attempts and (attempts_left > 0 or status is :parked(_))
 
+// An attempt that has ended.
+pub data Attempt { lease: Lease, ended_at: Moment, outcome: Outcome, message: Text? }
+
 pub fn Job.stage(self) -> Stage {
   match @status {
     :waiting(_) => :waiting

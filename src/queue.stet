@@ -2,7 +2,7 @@
 // change.
 import error
 import json { Json, RawJson }
-import ./job { Job, KindName, Lease, MaxAttempts, Outcome, Priority }
+import ./job { Attempt, Job, KindName, Lease, MaxAttempts, Outcome, Priority }
 import ./kind { Kind }
 import ./state { State }
 
@@ -58,28 +58,34 @@ pub fn start(edit state: State, id: Str, worker: Str, now: Moment, lease_time: D
 }
 
 // A worker's word on how one of its attempts went.
-pub data Report { worker: Text, attempt: Int, outcome: Outcome }
+pub data Report { worker: Text, attempt: Int, outcome: Outcome, message: Text? = none }
 
+// A worker may send the same outcome again, as when the reply was lost, and that changes nothing.
 pub fn report(edit state: State, id: Str, sent: Report, now: Moment) -> Job {
   job = error.found(state.jobs.get(id))
-  if not 1 <= sent.attempt <= job.attempts { fail error.not_found() }
-  if sent.attempt != job.attempts { fail attempt_ended() }
-  :running(lease) = job.status else fail attempt_ended()
-  if lease.worker != sent.worker { fail error.forbidden() }
-  end_attempt(edit state, id, sent.outcome, now)
+  if job.status is :running(lease) and sent.attempt == job.attempts {
+    if lease.worker != sent.worker { fail error.forbidden() }
+    return end_attempt(edit state, id, sent.outcome, sent.message, now)
+  }
+
+  ended = error.found(state.history.get((id, sent.attempt)))
+  if ended.lease.worker != sent.worker { fail error.forbidden() }
+  if ended.outcome != sent.outcome {
+    fail error.conflict("That attempt has already ended another way.", code: "attempt_ended")
+  }
+
+  job
 }
 
-fn attempt_ended() -> error.Error {
-  error.conflict("That attempt has already ended.", code: "attempt_ended")
-}
-
-fn end_attempt(edit state: State, id: Str, outcome: Outcome, now: Moment) -> Job {
+fn end_attempt(edit state: State, id: Str, outcome: Outcome, message: Text?, now: Moment) -> Job {
   was = state.jobs.get(id) else panic("a job that's running is there")
+  :running(lease) = was.status else panic("only a running job's attempt is ended")
   var kind = kind_of(state, was)
   job = was.after_attempt(outcome, now)
   kind.counts.move(:running, job.stage())
   state.kinds.put(job.kind, kind)
   state.jobs.put(id, job)
+  state.history.insert((id, job.attempts), Attempt { lease, ended_at: now, outcome, message })
   job
 }
 

@@ -1,6 +1,6 @@
 // Scenes about one job's attempts.
 import server/scenarios { move_clock }
-import ./clients { claim_job, client, report, show, submit, token_settings }
+import ./clients { claim_job, client, history, report, show, submit, token_settings }
 import ./main
 
 with scenarios
@@ -75,5 +75,45 @@ test "only the worker that holds an attempt can end it" {
     expect claim_job(["mail"]).int_at("lease.attempt") == 2
     expect report(first, "success").status() == 409
     expect show(id).text_at("state") == "running"
+  })
+}
+
+test "a report that's sent again changes nothing, even once the next attempt has begun" {
+  with_server(() => {
+    id = submit("mail")
+    first = claim_job(["mail"])
+    for _ in 0..2 {
+      expect report(first, "temporary_failure").int_at("attempts_left") == 4
+    }
+
+    move_clock(10s)
+    _ = claim_job(["mail"])
+    expect report(first, "temporary_failure").text_at("state") == "running"
+    expect report(first, "temporary_failure", "wanda").status() == 403
+    expect show(id).int_at("attempts_left") == 4 and history(id).int_at("items.size") == 1
+  })
+}
+
+test "operators read a job's attempts in order" {
+  with_server(() => {
+    id = submit("mail")
+    expect history(id).body == `{"items":[]}`
+    _ = claim_job(["mail"])
+    failure = `{"outcome":"temporary_failure","message":"relay is down"}`
+    _ = client("wes").put("/jobs/{id}/attempts/1", failure)
+    move_clock(10s)
+    _ = report(claim_job(["mail"], worker: "wanda"), "success", "wanda")
+
+    attempts = history(id)
+    expect attempts.int_at("items.size") == 2
+    expect attempts.text_at("items.0.outcome") == "temporary_failure"
+    expect attempts.text_at("items.0.message") == "relay is down"
+    expect attempts.text_at("items.1.worker") == "wanda"
+
+    olga = client("olga")
+    cursor = olga.get("/jobs/{id}/attempts?limit=1").text_at("next")
+    expect olga.get("/jobs/{id}/attempts?cursor={cursor}").int_at("items.0.attempt") == 2
+    expect history("nothing").status() == 404
+    expect client("shop").get("/jobs/{id}/attempts").status() == 403
   })
 }

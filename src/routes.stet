@@ -8,13 +8,14 @@ import ./job { KindName, Outcome }
 import ./picking
 import ./queue { NewJob, Report }
 import ./state { database }
-import ./views { JobView, KindView, Page, Totals }
+import ./views { AttemptView, JobView, KindView, Page, Totals }
 
 pub fn add_routes(edit router: http.Router<Text>) {
   router.write("POST /jobs", submit)
   router.read("GET /jobs/:id", show_job)
   router.write("POST /claims", claim_job)
   router.write("PUT /jobs/:id/attempts/:attempt", report)
+  router.read("GET /jobs/:id/attempts", list_attempts)
   router.read("GET /kinds", list_kinds)
   router.read("GET /kinds/:name", show_kind)
   router.read("GET /totals", show_totals)
@@ -49,18 +50,31 @@ fn claim_job(worker: Worker, request: Request, wanted: Wanted) -> Response {
   })
 }
 
-data Ending is Json { outcome: Outcome }
+data Ending is Json { outcome: Outcome, message: Text? }
 
 fn report(worker: Worker, request: Request, id: Str, attempt: Int, ending: Ending) -> Response {
   database.write(request, worker.caller, (state, tx) => {
     tx.allow_when_full()  // The work has been done, and would be done again if this were refused.
-    sent = Report { worker: tx.user_id, attempt, outcome: ending.outcome }
+    sent = Report { worker: tx.user_id, attempt, outcome: ending.outcome, message: ending.message }
     http.json_of(200, views.of_job(id, queue.report(edit state, id, sent, tx.now)))
   })
 }
 
 type PageSize = Int where 1 <= it <= 500
 data Paging is http.Query { cursor: Text = "", limit: PageSize = 100 }
+
+fn list_attempts(_: Operator, request: Request, id: Str, paging: Paging) -> Page<AttemptView> {
+  database.read(request, state => {
+    if not state.jobs.has(id) { fail error.not_found() }
+    page = state.history.all()
+      .under(id)
+      .page(paging.cursor, paging.limit, ((_, number), attempt) => {
+        some(views.of_attempt(number, attempt))
+      })
+
+    Page { items: page.items, next: page.next }
+  })
+}
 
 fn list_kinds(_: Operator, request: Request, paging: Paging) -> Page<KindView> {
   database.read(request, state => {

@@ -1,7 +1,7 @@
 // The stored data, and the rules that every change to it has to follow.
 import server/saved_state { Tx }
 import server/store
-import ./job { Job, Stage }
+import ./job { Attempt, Job, Stage }
 import ./kind { Kind }
 
 // Jobs are kept for good, so whatever grows with them is on disk.
@@ -9,6 +9,8 @@ pub type State {
   pub jobs: store.Table<Text, Job, store.OnDisk, JobIndexes> = store.Table(),  // by id
   // Each job's JSON, which is apart so that it isn't written again at each attempt.
   pub payloads: store.Table<Text, Text, store.OnDisk> = store.Table(),
+  // By the job's id and the attempt's number, which starts at 1.
+  pub history: store.Table<(Text, Int), Attempt, store.OnDisk> = store.Table(),
   pub kinds: store.Table<Text, Kind> = store.Table(),  // by name
 }
 
@@ -29,7 +31,7 @@ pub JobIndexes is store.Indexes<Text, Job> {
 
 pub State is saved_state.Stored {
   fn rules(before: State, after: State, edit tx: Tx) {
-    State { jobs, payloads, kinds: _ } = after
+    State { jobs, payloads, history, kinds: _ } = after
 
     none_lost = jobs.all_changes(before.jobs, (_, _, new_job) => new_job is not none)
     tx.guard_rule("no job is lost", none_lost)
@@ -58,6 +60,17 @@ pub State is saved_state.Stored {
     })
 
     tx.guard_rule("a job has one worker at a time, and never runs once it's done", in_order)
+
+    is_recorded = jobs.all_changes(before.jobs, (id, old_job, new_job) => {
+      was = old_job else return true
+      was.stage() != :running or new_job?.stage() == :running or history.has((id, was.attempts))
+    })
+
+    history_fixed = history.all_old_rows(before.history, _ => false)
+    tx.guard_rule(
+      "every attempt that has ended stays in the history",
+      is_recorded and history_fixed,
+    )
   }
 }
 

@@ -17,6 +17,7 @@ const waiting_job = Job {
 
 const lease = Lease { worker: "wes", started_at: start, ends_at: start + 5m }
 const running_job = Job { ..waiting_job, status: :running(lease), attempts: 1 }
+const ended_attempt = Attempt { lease, ended_at: start, outcome: :success, message: none }
 
 // Returns a State that has just this job, under the id "a".
 fn state_with(job: Job) -> State {
@@ -40,6 +41,7 @@ fn broken_by(before: State, make_edit: fn(edit State)) -> Text {
 fn broken_by_step(was: Job, job: Job) -> Text {
   broken_by(state_with(was), state => {
     state.jobs.put("a", job)
+    if was.stage() == :running { state.history.insert(("a", was.attempts), ended_attempt) }
     _ = state.kinds.update("mail", kind => kind.counts.move(was.stage(), job.stage()))
   })
 }
@@ -85,4 +87,19 @@ test "a job that's done never runs again, and one that never ran isn't done" {
   expect broken_by_step(done_job, Job { ..running_job, attempts: 2 }) == step_rule
   expect broken_by_step(done_job, Job { ..waiting_job, attempts: 1 }) == step_rule
   expect broken_by_step(waiting_job, Job { ..waiting_job, status: :done }) == step_rule
+}
+
+test "every attempt that has ended stays in the history" {
+  rule = "every attempt that has ended stays in the history"
+  var before = state_with(running_job)
+  expect broken_by(before, state => {
+    state.jobs.put("a", Job { ..running_job, status: :done })
+    _ = state.kinds.update("mail", kind => kind.counts.move(:running, :done))
+  }) == rule
+
+  before.history.insert(("a", 1), ended_attempt)
+  expect broken_by(before, state => state.history.remove(("a", 1))) == rule
+  expect broken_by(before, state => {
+    state.history.put(("a", 1), Attempt { ..ended_attempt, outcome: :permanent_failure })
+  }) == rule
 }

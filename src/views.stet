@@ -1,6 +1,6 @@
 // The JSON that the API sends. A field that doesn't apply is left out.
 import json { Json, RawJson }
-import ./job { Job, ParkedFor, Stage }
+import ./job { Attempt, Job, Outcome, ParkedFor, Stage }
 import ./kind { Counts, Kind }
 
 pub data JobView is Json {
@@ -47,6 +47,26 @@ pub fn of_job(id: Str, job: Job) -> JobView {
   }
 
   view
+}
+
+pub data AttemptView is Json {
+  attempt: Int,
+  worker: Text,
+  started_at: Moment,
+  ended_at: Moment,
+  outcome: Outcome,
+  message: Text?,
+}
+
+pub fn of_attempt(number: Int, attempt: Attempt) -> AttemptView {
+  AttemptView {
+    attempt: number,
+    worker: attempt.lease.worker,
+    started_at: attempt.lease.started_at,
+    ended_at: attempt.ended_at,
+    outcome: attempt.outcome,
+    message: attempt.message,
+  }
 }
 
 pub data KindView is Json { name: Text, submitted: Int, counts: Counts }
