@@ -22,7 +22,7 @@ pub type Stage = waiting | running | done | parked
 // A worker's hold on a job, for one attempt.
 pub data Lease { worker: Text, started_at: Moment, ends_at: Moment }
 
-pub type Outcome = success | temporary_failure | permanent_failure
+pub type Outcome = success | temporary_failure | permanent_failure | lease_expired
 pub type ParkedFor = too_many_failures | permanent_failure
 
 pub type Status = waiting(ready_at: Moment) | running(Lease) | done | parked(ParkedFor)
@@ -67,8 +67,9 @@ pub fn Job.after_attempt(self, outcome: Outcome, now: Moment) -> Job {
   status: Status = match outcome {
     :success => :done
     :permanent_failure => :parked(:permanent_failure)
-    :temporary_failure if attempts_left == 0 => :parked(:too_many_failures)
-    :temporary_failure => :waiting(now + retry_delay(@max_attempts - @attempts_left))
+    :temporary_failure | :lease_expired if attempts_left == 0 => :parked(:too_many_failures)
+    :temporary_failure | :lease_expired =>
+      :waiting(now + retry_delay(@max_attempts - @attempts_left))
   }
 
   Job { ..self, status, attempts_left }

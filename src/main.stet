@@ -6,15 +6,24 @@ import settings
 import system
 import server/config
 import server/http
-import server/saved_state
+import server/jobs
+import server/saved_state { Tx }
 import server/saved_state_disk
 import ./access
+import ./queue
 import ./routes
-import ./state { database }
+import ./state { State, database }
 
 fn add_routes(edit router: http.Router<Text>) {
   routes.add_routes(edit router)
   router.health("/healthz", () => true)
+  router.background(() => {
+    jobs.when_due(database, state => state.jobs.times(it => it.lease_ends), expire_lease)
+  })
+}
+
+fn expire_lease(edit state: State, edit tx: Tx, id: Str) {
+  queue.expire_lease(edit state, id, tx.now)
 }
 
 // One producer may submit all of a team's jobs, each with a key. The keys are kept on disk.

@@ -65,16 +65,27 @@ pub fn report(edit state: State, id: Str, sent: Report, now: Moment) -> Job {
   job = error.found(state.jobs.get(id))
   if job.status is :running(lease) and sent.attempt == job.attempts {
     if lease.worker != sent.worker { fail error.forbidden() }
+    if now >= lease.ends_at { fail lease_expired() }  // `expire_lease` may be running late.
     return end_attempt(edit state, id, sent.outcome, sent.message, now)
   }
 
   ended = error.found(state.history.get((id, sent.attempt)))
   if ended.lease.worker != sent.worker { fail error.forbidden() }
+  if ended.outcome == :lease_expired { fail lease_expired() }
   if ended.outcome != sent.outcome {
     fail error.conflict("That attempt has already ended another way.", code: "attempt_ended")
   }
 
   job
+}
+
+fn lease_expired() -> error.Error {
+  error.conflict("That attempt's lease has run out.", code: "lease_expired")
+}
+
+// Takes a job back from a worker that didn't report in time.
+pub fn expire_lease(edit state: State, id: Str, now: Moment) {
+  _ = end_attempt(edit state, id, :lease_expired, none, now)
 }
 
 fn end_attempt(edit state: State, id: Str, outcome: Outcome, message: Text?, now: Moment) -> Job {

@@ -10,3 +10,13 @@ test "at the limit on kinds, only a new kind is refused" {
     ..,
   }
 }
+
+test "a report is refused from the moment that its lease ends, before the job is taken back" {
+  var state = State {}
+  now = Moment.epoch()
+  _ = submit(edit state, "a", new_job("mail"), "shop", now)
+  _ = start(edit state, "a", "wes", now, 5s)
+  sent = Report { worker: "wes", attempt: 1, outcome: :success }
+  expect report(edit state, "a", sent, now + 5s) fails error.Error { status: 409, .. }
+  expect report(edit state, "a", sent, now + 5s - 1ms).status == :done
+}

@@ -1,5 +1,5 @@
 // Scenes about one job's attempts.
-import server/scenarios { move_clock }
+import server/scenarios { kill, move_clock, start, wait }
 import ./clients { claim_job, client, history, report, show, submit, token_settings }
 import ./main
 
@@ -65,7 +65,7 @@ test "only the worker that holds an attempt can end it" {
       expect report(first, "success", other).status() == 403
     }
 
-    expect report(first, "unsure").status() == 400
+    for outcome in ["unsure", "lease_expired"] { expect report(first, outcome).status() == 400 }
     for path in ["/jobs/{id}/attempts/0", "/jobs/{id}/attempts/2", "/jobs/nothing/attempts/1"] {
       expect client("wes").put(path, `{"outcome":"success"}`).status() == 404
     }
@@ -115,5 +115,36 @@ test "operators read a job's attempts in order" {
     expect olga.get("/jobs/{id}/attempts?cursor={cursor}").int_at("items.0.attempt") == 2
     expect history("nothing").status() == 404
     expect client("shop").get("/jobs/{id}/attempts").status() == 403
+  })
+}
+
+test "a lease that runs out is a temporary failure, and a late report is refused" {
+  with_server(() => {
+    id = submit("mail")
+    first = claim_job(["mail"], lease_seconds: 5)
+    wait(4s)
+    expect show(id).text_at("state") == "running"
+    wait(2s)
+    expect show(id).text_at("state") == "waiting" and show(id).int_at("attempts_left") == 4
+    expect history(id).text_at("items.0.outcome") == "lease_expired"
+
+    wait(10s)
+    second = claim_job(["mail"])
+    expect report(first, "success").text_at("error") == "lease_expired"
+    expect report(second, "success").text_at("state") == "done"
+  })
+}
+
+test "a lease outlasts a crash, and one that ran out meanwhile is ended" {
+  with_server(() => {
+    ids = [submit("mail", max_attempts: 1), submit("mail")]
+    _ = claim_job(["mail"], lease_seconds: 5)
+    long = claim_job(["mail"], lease_seconds: 300)
+    kill()
+    wait(10s)
+    start([])
+    wait(1s)
+    expect show(ids[0]).text_at("parked_for") == "too_many_failures"
+    expect report(long, "success").text_at("state") == "done"
   })
 }

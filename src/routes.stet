@@ -50,7 +50,10 @@ fn claim_job(worker: Worker, request: Request, wanted: Wanted) -> Response {
   })
 }
 
-data Ending is Json { outcome: Outcome, message: Text? }
+type Reportable = Outcome
+  where it != :lease_expired, "must be success, temporary_failure or permanent_failure"
+
+data Ending is Json { outcome: Reportable, message: Text? }
 
 fn report(worker: Worker, request: Request, id: Str, attempt: Int, ending: Ending) -> Response {
   database.write(request, worker.caller, (state, tx) => {

@@ -21,11 +21,13 @@ pub const database = saved_state.Database<State>.new()
 pub data JobIndexes {
   // Waiting jobs, by kind, then by negated priority, and then by when they're ready.
   by_urgency: store.Index<(Text, Int, Moment)>,
+  lease_ends: store.Due,
 }
 
 pub JobIndexes is store.Indexes<Text, Job> {
   fn add_keys(edit self, _id: Text, job: Job) {
     if job.status is :waiting(ready_at) { @by_urgency.add((job.kind, -job.priority, ready_at)) }
+    if job.status is :running(lease) { @lease_ends.add(lease.ends_at) }
   }
 }
 
