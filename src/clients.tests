@@ -31,3 +31,5 @@ pub fn report(claimed: Reply, outcome: Str, worker: Str = "wes") -> Reply {
 
 pub fn show(id: Str) -> Reply { client("olga").get("/jobs/{id}") }
 pub fn history(id: Str) -> Reply { client("olga").get("/jobs/{id}/attempts") }
+
+pub fn revive(id: Str) -> Reply { client("olga").post("/jobs/{id}/revive", "") }

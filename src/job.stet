@@ -75,6 +75,13 @@ pub fn Job.after_attempt(self, outcome: Outcome, now: Moment) -> Job {
   Job { ..self, status, attempts_left }
 }
 
+// Returns a parked job as it is once an operator has given it all of its attempts again.
+pub fn Job.revived(self, now: Moment) -> Job {
+  require @status is :parked(_)
+
+  Job { ..self, status: :waiting(now), attempts_left: @max_attempts }
+}
+
 const first_delay = 10s
 const longest_delay = 1h
 

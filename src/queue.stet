@@ -100,6 +100,20 @@ fn end_attempt(edit state: State, id: Str, outcome: Outcome, message: Text?, now
   job
 }
 
+pub fn revive(edit state: State, id: Str, now: Moment) -> Job {
+  was = error.found(state.jobs.get(id))
+  if was.status is not :parked(_) {
+    fail error.conflict("Only a parked job can be revived.", code: "not_parked")
+  }
+
+  var kind = kind_of(state, was)
+  job = was.revived(now)
+  kind.counts.move(:parked, :waiting)
+  state.kinds.put(job.kind, kind)
+  state.jobs.put(id, job)
+  job
+}
+
 fn kind_of(state: State, job: Job) -> Kind {
   state.kinds.get(job.kind) else panic("a kind is saved with its first job")
 }

@@ -1,6 +1,6 @@
 // Scenes about one job's attempts.
 import server/scenarios { kill, move_clock, start, wait }
-import ./clients { claim_job, client, history, report, show, submit, token_settings }
+import ./clients { claim_job, client, history, report, revive, show, submit, token_settings }
 import ./main
 
 with scenarios
@@ -146,5 +146,47 @@ test "a lease outlasts a crash, and one that ran out meanwhile is ended" {
     wait(1s)
     expect show(ids[0]).text_at("parked_for") == "too_many_failures"
     expect report(long, "success").text_at("state") == "done"
+  })
+}
+
+test "a revived job has all of its attempts again, and keeps its history" {
+  with_server(() => {
+    id = submit("mail", max_attempts: 2)
+    expect revive(id).text_at("error") == "not_parked" and revive("nothing").status() == 404
+    _ = report(claim_job(["mail"]), "temporary_failure")
+    move_clock(10s)
+    _ = report(claim_job(["mail"]), each("temporary_failure", "permanent_failure"))
+    for other in ["shop", "wes"] {
+      expect client(other).post("/jobs/{id}/revive", "").status() == 403
+    }
+
+    expect revive(id).int_at("attempts_left") == 2
+    third = claim_job(["mail"])
+    expect third.int_at("lease.attempt") == 3 and revive(id).status() == 409
+    _ = report(third, "temporary_failure")
+    move_clock(10s)  // The delays have started over.
+    _ = report(claim_job(["mail"]), "success")
+    expect history(id).int_at("items.size") == 4 and revive(id).status() == 409
+  })
+}
+
+test "operators find parked jobs, of one kind or of all" {
+  with_server(() => {
+    ids = ["mail", "mail.bulk", "mail"].map(kind => submit(kind))
+    for _ in ids {
+      _ = report(claim_job(["mail", "mail.bulk"]), "permanent_failure")
+    }
+
+    waiting = submit("mail")
+
+    olga = client("olga")
+    expect olga.get("/jobs?state=parked").int_at("items.size") == 3
+    expect olga.get("/jobs?state=waiting").text_at("items.0.id") == waiting
+    first = olga.get("/jobs?state=parked&kind=mail&limit=1")
+    rest = olga.get("/jobs?state=parked&kind=mail&cursor={first.text_at("next")}")
+    expect first.text_at("items.0.id") == ids[0]
+    expect rest.int_at("items.size") == 1 and rest.text_at("items.0.id") == ids[2]
+    expect olga.get("/jobs?state=lost").status() == 400
+    expect client("shop").get("/jobs?state=parked").status() == 403
   })
 }

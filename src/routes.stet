@@ -4,7 +4,7 @@ import json { Json }
 import server/http { Created, Reply, Request, Response }
 import server/verbs { Verbs }
 import ./access { Operator, Producer, Reader, Worker }
-import ./job { KindName, Outcome }
+import ./job { KindName, Outcome, Stage }
 import ./picking
 import ./queue { NewJob, Report }
 import ./state { database }
@@ -16,6 +16,8 @@ pub fn add_routes(edit router: http.Router<Text>) {
   router.write("POST /claims", claim_job)
   router.write("PUT /jobs/:id/attempts/:attempt", report)
   router.read("GET /jobs/:id/attempts", list_attempts)
+  router.write("POST /jobs/:id/revive", revive)
+  router.read("GET /jobs", list_jobs)
   router.read("GET /kinds", list_kinds)
   router.read("GET /kinds/:name", show_kind)
   router.read("GET /totals", show_totals)
@@ -63,8 +65,30 @@ fn report(worker: Worker, request: Request, id: Str, attempt: Int, ending: Endin
   })
 }
 
+fn revive(operator: Operator, request: Request, id: Str) -> Response {
+  database.write(request, operator.caller, (state, tx) => {
+    http.json_of(200, views.of_job(id, queue.revive(edit state, id, tx.now)))
+  })
+}
+
 type PageSize = Int where 1 <= it <= 500
 data Paging is http.Query { cursor: Text = "", limit: PageSize = 100 }
+
+data JobFilter is http.Query { state: Stage, kind: KindName? }
+
+fn list_jobs(_: Operator, request: Request, filter: JobFilter, paging: Paging) -> Page<JobView> {
+  database.read(request, state => {
+    in_stage = state.jobs.all_by(it => it.by_stage).under(filter.state.name)
+    wanted = if filter.kind is some(kind) {
+      in_stage.from((filter.state.name, kind)).through((filter.state.name, kind))
+    } else {
+      in_stage
+    }
+
+    page = wanted.page(paging.cursor, paging.limit, (id, job) => some(views.of_job(id, job)))
+    Page { items: page.items, next: page.next }
+  })
+}
 
 fn list_attempts(_: Operator, request: Request, id: Str, paging: Paging) -> Page<AttemptView> {
   database.read(request, state => {

@@ -21,11 +21,13 @@ pub const database = saved_state.Database<State>.new()
 pub data JobIndexes {
   // Waiting jobs, by kind, then by negated priority, and then by when they're ready.
   by_urgency: store.Index<(Text, Int, Moment)>,
+  by_stage: store.Index<(Text, Text)>,  // the stage's name, and the kind
   lease_ends: store.Due,
 }
 
 pub JobIndexes is store.Indexes<Text, Job> {
   fn add_keys(edit self, _id: Text, job: Job) {
+    @by_stage.add((job.stage().name, job.kind))
     if job.status is :waiting(ready_at) { @by_urgency.add((job.kind, -job.priority, ready_at)) }
     if job.status is :running(lease) { @lease_ends.add(lease.ends_at) }
   }
@@ -91,7 +93,8 @@ inline fn counts_follow(before: State, after: State, stage: Stage) -> Bool {
 fn is_one_step(was: Job, job: Job, now: Moment) -> Bool {
   match (was.status, job.status) {
     (:waiting(ready_at), :running(_)) => ready_at <= now and job.attempts == was.attempts + 1
-    (:running(_), :waiting(_) | :done | :parked(_)) => job.attempts == was.attempts
+    (:running(_), :waiting(_) | :done | :parked(_)) | (:parked(_), :waiting(_)) =>
+      job.attempts == was.attempts
     else => job == was
   }
 }
