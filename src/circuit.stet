@@ -1,0 +1,71 @@
+// A circuit breaker for one kind of job. It decides when the kind is paused, when a trial job may
+// go out, and when the kind has recovered.
+
+// A kind is judged by its last 20 attempts that ended in the past hour, if there are at least 10.
+const most_samples = 20
+const fewest_samples = 10
+const sample_lifetime = 1h
+
+const time_between_trials = 30s
+
+pub data Sample { ended_at: Moment, has_failed: Bool }
+
+pub type Mode = active(recent: List<Sample>) | paused(trial_at: Moment) | on_trial(job_id: Text)
+
+// The terms on which an attempt began. An ordinary one remembers how many pauses there had been, so
+// that it can tell whether another began while it ran.
+pub type Permit = ordinary(pauses: Int) | trial
+
+pub data Circuit { mode: Mode = :active([]), pauses: Int = 0 }
+
+// Returns none if no attempt may begin now.
+pub fn Circuit.permit(self, now: Moment) -> Permit? {
+  match @mode {
+    :active(_) => :ordinary(@pauses)
+    :paused(trial_at) if trial_at <= now => :trial
+    :paused(_) | :on_trial(_) => none
+  }
+}
+
+pub fn Circuit.begin_attempt(edit self, job_id: Str, now: Moment) -> Permit {
+  permit = @permit(now) else panic("a job is only picked from a kind that permits it")
+  if permit == :trial { @mode = :on_trial(job_id) }
+  permit
+}
+
+// Returns whether an attempt that ends now overlapped a pause. Its failure is then put down to the
+// outage, and not to the job.
+pub fn Circuit.excuses(self, permit: Permit) -> Bool {
+  @mode is not :active(_) or permit != :ordinary(@pauses)
+}
+
+pub fn Circuit.end_attempt(edit self, permit: Permit, has_failed: Bool, now: Moment) {
+  if permit == :trial {
+    if @mode is not :on_trial(_) {
+      panic("a kind is on trial for as long as its trial job runs")
+    }
+
+    @mode = if has_failed { :paused(now + time_between_trials) } else { :active([]) }
+    return
+  }
+
+  // One that began before a pause says nothing about whether the kind has recovered since.
+  if @excuses(permit) { return }
+  :active(earlier) = @mode else panic("every attempt is excused during a pause")
+  recent = with_sample(earlier, Sample { ended_at: now, has_failed })
+  if has_failed and mostly_failed(recent) {
+    @mode = :paused(now + time_between_trials)
+    @pauses += 1
+  } else {
+    @mode = :active(recent)
+  }
+}
+
+fn with_sample(earlier: [Sample], latest: Sample) -> List<Sample> {
+  kept = earlier.last_items(most_samples - 1)
+  kept.filter(sample => latest.ended_at - sample.ended_at < sample_lifetime) + [latest]
+}
+
+fn mostly_failed(recent: [Sample]) -> Bool {
+  recent.size >= fewest_samples and recent.count(sample => sample.has_failed) * 2 > recent.size
+}
