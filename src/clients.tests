@@ -33,3 +33,17 @@ pub fn show(id: Str) -> Reply { client("olga").get("/jobs/{id}") }
 pub fn history(id: Str) -> Reply { client("olga").get("/jobs/{id}/attempts") }
 
 pub fn revive(id: Str) -> Reply { client("olga").post("/jobs/{id}/revive", "") }
+
+// Pauses a kind that has no ready jobs, and leaves ten of its jobs parked.
+pub fn pause(kind: Str) {
+  for _ in 0..10 {
+    _ = submit(kind, max_attempts: 1)
+    _ = report(claim_job([kind]), "temporary_failure")
+  }
+
+  expect is_paused(kind)
+}
+
+pub fn is_paused(kind: Str) -> Bool {
+  client("olga").get("/kinds/{kind}").json_at("paused") == "true"
+}

@@ -1,4 +1,5 @@
 // One job, and the steps of its life.
+import ./circuit { Permit }
 
 pub type KindName = Text
   where is_kind_name(it), "must be 1 to 100 letters, digits or any of _-.:, and start with a letter"
@@ -20,7 +21,7 @@ pub type MaxAttempts = Int where 1 <= it <= 100
 pub type Stage = waiting | running | done | parked
 
 // A worker's hold on a job, for one attempt.
-pub data Lease { worker: Text, started_at: Moment, ends_at: Moment }
+pub data Lease { worker: Text, started_at: Moment, ends_at: Moment, permit: Permit }
 
 pub type Outcome = success | temporary_failure | permanent_failure | lease_expired
 pub type ParkedFor = too_many_failures | permanent_failure
@@ -39,7 +40,13 @@ pub data Job {
 } where 0 <= attempts_left <= max_attempts and (attempts_left > 0 or status is :parked(_))
 
 // An attempt that has ended.
-pub data Attempt { lease: Lease, ended_at: Moment, outcome: Outcome, message: Text? }
+pub data Attempt {
+  lease: Lease,
+  ended_at: Moment,
+  outcome: Outcome,
+  message: Text?,
+  is_excused: Bool,
+}
 
 pub fn Job.stage(self) -> Stage {
   match @status {
@@ -50,6 +57,8 @@ pub fn Job.stage(self) -> Stage {
   }
 }
 
+pub fn Job.is_trial(self) -> Bool { @status is :running(lease) and lease.permit == :trial }
+
 pub fn Job.is_ready(self, now: Moment) -> Bool { @status is :waiting(ready_at) and ready_at <= now }
 
 pub fn Job.start(edit self, take lease: Lease) {
@@ -59,11 +68,17 @@ pub fn Job.start(edit self, take lease: Lease) {
   @status = :running(lease)
 }
 
-// Returns the job as it is once its attempt has ended. Only a failure uses up an attempt.
-pub fn Job.after_attempt(self, outcome: Outcome, now: Moment) -> Job {
+// Returns the job as it is once its attempt has ended. Only a failure that isn't excused uses up
+// an attempt.
+pub fn Job.after_attempt(self, outcome: Outcome, is_excused: Bool, now: Moment) -> Job {
   require @status is :running(_)
 
-  attempts_left = if outcome == :success { @attempts_left } else { @attempts_left - 1 }
+  attempts_left = if outcome == :success or is_excused {
+    @attempts_left
+  } else {
+    @attempts_left - 1
+  }
+
   status: Status = match outcome {
     :success => :done
     :permanent_failure => :parked(:permanent_failure)

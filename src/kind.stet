@@ -1,5 +1,6 @@
 // What's kept for each kind of job.
 import json { Json }
+import ./circuit { Circuit }
 import ./job { Stage }
 
 pub data Counts is Json { waiting: Int = 0, running: Int = 0, done: Int = 0, parked: Int = 0 }
@@ -27,4 +28,4 @@ pub fn Counts.move(edit self, from: Stage, to: Stage) {
   @add(to, 1)
 }
 
-pub data Kind { submitted: Int = 0, counts: Counts = Counts {} }
+pub data Kind { submitted: Int = 0, counts: Counts = Counts {}, circuit: Circuit = Circuit {} }

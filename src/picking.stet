@@ -6,7 +6,7 @@ import ./state { State }
 data Offer { id: Text, place: (Int, Moment) }
 
 // Returns the id of the ready job with the highest priority in any of these kinds. Of equals, it's
-// the one that has been ready longest.
+// the one that has been ready longest. A paused kind offers only its trial.
 pub fn next_job(state: State, kinds: [KindName], now: Moment) -> Text? {
   offers = kinds.filter_map(name => offer_of(state, name, now))
   best = try offers.min_by(offer => (offer.place, offer.id[..]))
@@ -14,8 +14,20 @@ pub fn next_job(state: State, kinds: [KindName], now: Moment) -> Text? {
 }
 
 fn offer_of(state: State, kind_name: Str, now: Moment) -> Offer? {
-  (id, job) = try most_urgent(state, kind_name, now)
-  Offer { id, place: (-job.priority, ready_at(job)) }
+  kind = try state.kinds.get(kind_name)
+  if kind.circuit.permit(now) is none { return none }
+  (urgent_id, urgent) = try most_urgent(state, kind_name, now)
+  :paused(trial_at) = kind.circuit.mode
+    else return Offer { id: urgent_id, place: (-urgent.priority, ready_at(urgent)) }
+
+  // A failed trial costs its job nothing. So if trials went by priority, one hopeless job could be
+  // every trial, and the kind would never reopen. By age, each job gets a turn.
+  oldest_rows = state.jobs.all_by(it => it.by_age).under(kind_name).limit(1).to_list()
+  (oldest_id, oldest) = oldest_rows.first() else panic("the most urgent job is in line")
+
+  // The trial is as urgent as the jobs that wait on it. It joins the line when it falls due, so
+  // that slow trials can't keep a worker from its other kinds.
+  Offer { id: oldest_id, place: (-urgent.priority, max(trial_at, ready_at(oldest))) }
 }
 
 // If the first job at a priority is still waiting out a delay, then so are the rest. So this reads

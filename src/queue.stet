@@ -50,7 +50,8 @@ pub fn payload_of(state: State, id: Str) -> RawJson {
 pub fn start(edit state: State, id: Str, worker: Str, now: Moment, lease_time: Duration) -> Job {
   var job = state.jobs.get(id) else panic("the job has just been picked")
   var kind = kind_of(state, job)
-  job.start(Lease { worker, started_at: now, ends_at: now + lease_time })
+  permit = kind.circuit.begin_attempt(id, now)
+  job.start(Lease { worker, started_at: now, ends_at: now + lease_time, permit })
   kind.counts.move(:waiting, :running)
   state.kinds.put(job.kind, kind)
   state.jobs.put(id, job)
@@ -92,11 +93,20 @@ fn end_attempt(edit state: State, id: Str, outcome: Outcome, message: Text?, now
   was = state.jobs.get(id) else panic("a job that's running is there")
   :running(lease) = was.status else panic("only a running job's attempt is ended")
   var kind = kind_of(state, was)
-  job = was.after_attempt(outcome, now)
+  is_excused = kind.circuit.excuses(lease.permit)
+  job = was.after_attempt(outcome, is_excused, now)
+  kind.circuit.end_attempt(lease.permit, has_failed: outcome != :success, now: now)
   kind.counts.move(:running, job.stage())
   state.kinds.put(job.kind, kind)
   state.jobs.put(id, job)
-  state.history.insert((id, job.attempts), Attempt { lease, ended_at: now, outcome, message })
+  state.history.insert((id, job.attempts), Attempt {
+    lease,
+    ended_at: now,
+    outcome,
+    message,
+    is_excused,
+  })
+
   job
 }
 

@@ -21,6 +21,7 @@ pub const database = saved_state.Database<State>.new()
 pub data JobIndexes {
   // Waiting jobs, by kind, then by negated priority, and then by when they're ready.
   by_urgency: store.Index<(Text, Int, Moment)>,
+  by_age: store.Index<(Text, Moment)>,  // waiting jobs, by kind and then by when they're ready
   by_stage: store.Index<(Text, Text)>,  // the stage's name, and the kind
   lease_ends: store.Due,
 }
@@ -28,14 +29,18 @@ pub data JobIndexes {
 pub JobIndexes is store.Indexes<Text, Job> {
   fn add_keys(edit self, _id: Text, job: Job) {
     @by_stage.add((job.stage().name, job.kind))
-    if job.status is :waiting(ready_at) { @by_urgency.add((job.kind, -job.priority, ready_at)) }
+    if job.status is :waiting(ready_at) {
+      @by_urgency.add((job.kind, -job.priority, ready_at))
+      @by_age.add((job.kind, ready_at))
+    }
+
     if job.status is :running(lease) { @lease_ends.add(lease.ends_at) }
   }
 }
 
 pub State is saved_state.Stored {
   fn rules(before: State, after: State, edit tx: Tx) {
-    State { jobs, payloads, history, kinds: _ } = after
+    State { jobs, payloads, history, kinds } = after
 
     none_lost = jobs.all_changes(before.jobs, (_, _, new_job) => new_job is not none)
     tx.guard_rule("no job is lost", none_lost)
@@ -64,6 +69,32 @@ pub State is saved_state.Stored {
     })
 
     tx.guard_rule("a job has one worker at a time, and never runs once it's done", in_order)
+
+    trials_follow = jobs.totals_match(
+      before.jobs,
+      key: job => job.kind,
+      amount: job => if job.is_trial() { 1 } else { 0 },
+      totals: kinds,
+      totals_before: before.kinds,
+      total: kind => if kind.circuit.mode is :on_trial(_) { 1 } else { 0 },
+    )
+    tx.guard_rule("a kind has at most one trial out", trials_follow)
+
+    only_trials = jobs.all_changes(before.jobs, (_, old_job, new_job) => {
+      job = new_job else return true
+      has_started = job.stage() == :running and old_job?.stage() != :running
+      not has_started or job.is_trial() == before.is_paused(job.kind)
+    })
+
+    tx.guard_rule("a paused kind hands out only trials", only_trials)
+
+    attempts_kept = jobs.all_changes(before.jobs, (_, old_job, new_job) => {
+      was = old_job else return true
+      job = new_job else return true
+      job.attempts_left >= was.attempts_left or before.has_run_outside_pauses(was)
+    })
+
+    tx.guard_rule("a pause costs no job an attempt", attempts_kept)
 
     is_recorded = jobs.all_changes(before.jobs, (id, old_job, new_job) => {
       was = old_job else return true
@@ -97,4 +128,15 @@ fn is_one_step(was: Job, job: Job, now: Moment) -> Bool {
       job.attempts == was.attempts
     else => job == was
   }
+}
+
+fn State.is_paused(self, kind_name: Str) -> Bool {
+  @kinds.get(kind_name) is some(kind) and kind.circuit.mode is not :active(_)
+}
+
+// Returns whether the job is running, and its kind hasn't been paused at any time since it started.
+fn State.has_run_outside_pauses(self, job: Job) -> Bool {
+  :running(lease) = job.status else return false
+  :ordinary(pauses_then) = lease.permit else return false
+  not @is_paused(job.kind) and @kinds.get(job.kind)?.circuit.pauses == pauses_then
 }

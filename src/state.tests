@@ -1,6 +1,7 @@
 // These tests break each rule in `State.rules` on purpose. The routes never do, so nothing else
 // would notice if a rule were weakened or removed.
 
+import ./circuit { Circuit }
 import ./job { Lease }
 
 const start = Moment.epoch()
@@ -15,13 +16,20 @@ const waiting_job = Job {
   attempts_left: 3,
 }
 
-const lease = Lease { worker: "wes", started_at: start, ends_at: start + 5m }
+const lease = Lease { worker: "wes", started_at: start, ends_at: start + 5m, permit: :ordinary(0) }
 const running_job = Job { ..waiting_job, status: :running(lease), attempts: 1 }
-const ended_attempt = Attempt { lease, ended_at: start, outcome: :success, message: none }
+
+const ended_attempt = Attempt {
+  lease,
+  ended_at: start,
+  outcome: :success,
+  message: none,
+  is_excused: false,
+}
 
 // Returns a State that has just this job, under the id "a".
-fn state_with(job: Job) -> State {
-  var state = State {}, kind = Kind { submitted: 1 }
+fn state_with(job: Job, circuit: Circuit = Circuit {}) -> State {
+  var state = State {}, kind = Kind { submitted: 1, circuit }
   kind.counts.add(job.stage(), 1)
   state.kinds.insert("mail", kind)
   state.jobs.insert("a", job)
@@ -38,8 +46,8 @@ fn broken_by(before: State, make_edit: fn(edit State)) -> Text {
 }
 
 // Returns the rule that's broken if `was` becomes `job`, with the counts kept right.
-fn broken_by_step(was: Job, job: Job) -> Text {
-  broken_by(state_with(was), state => {
+fn broken_by_step(was: Job, job: Job, circuit: Circuit = Circuit {}) -> Text {
+  broken_by(state_with(was, circuit), state => {
     state.jobs.put("a", job)
     if was.stage() == :running { state.history.insert(("a", was.attempts), ended_attempt) }
     _ = state.kinds.update("mail", kind => kind.counts.move(was.stage(), job.stage()))
@@ -102,4 +110,29 @@ test "every attempt that has ended stays in the history" {
   expect broken_by(before, state => {
     state.history.put(("a", 1), Attempt { ..ended_attempt, outcome: :permanent_failure })
   }) == rule
+}
+
+const paused = Circuit { mode: :paused(start), pauses: 1 }
+const on_trial = Circuit { mode: :on_trial("b"), pauses: 1 }
+const reopened = Circuit { mode: :active([]), pauses: 1 }
+
+test "a kind has at most one trial out" {
+  trial_job = Job { ..running_job, status: :running(Lease { ..lease, permit: :trial }) }
+  expect broken_by_step(waiting_job, trial_job, on_trial) == "a kind has at most one trial out"
+  expect broken_by(state_with(trial_job, on_trial), state => {
+    _ = state.kinds.update("mail", kind => { kind.circuit = paused })
+  }) == "a kind has at most one trial out"
+}
+
+test "a paused kind hands out only trials" {
+  expect broken_by_step(waiting_job, running_job, each(paused, on_trial))
+    == "a paused kind hands out only trials"
+}
+
+test "a pause costs no job an attempt" {
+  rule = "a pause costs no job an attempt"
+  charged = Job { ..waiting_job, attempts: 1, attempts_left: 2 }
+  expect broken_by_step(running_job, charged) == ""
+  expect broken_by_step(running_job, charged, each(paused, on_trial, reopened)) == rule
+  expect broken_by_step(waiting_job, Job { ..running_job, attempts_left: 2 }) == rule
 }

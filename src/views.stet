@@ -19,7 +19,7 @@ pub data JobView is Json {
   payload: RawJson? = none,
 }
 
-pub data LeaseView { attempt: Int, worker: Text, started_at: Moment, ends_at: Moment }
+pub data LeaseView { attempt: Int, worker: Text, started_at: Moment, ends_at: Moment, trial: Bool }
 
 pub fn of_job(id: Str, job: Job) -> JobView {
   var view = JobView {
@@ -41,6 +41,7 @@ pub fn of_job(id: Str, job: Job) -> JobView {
       worker: lease.worker,
       started_at: lease.started_at,
       ends_at: lease.ends_at,
+      trial: job.is_trial(),
     }
     :done => {}
     :parked(reason) => view.parked_for = reason
@@ -56,6 +57,8 @@ pub data AttemptView is Json {
   ended_at: Moment,
   outcome: Outcome,
   message: Text?,
+  trial: Bool,
+  excused: Bool,
 }
 
 pub fn of_attempt(number: Int, attempt: Attempt) -> AttemptView {
@@ -66,13 +69,36 @@ pub fn of_attempt(number: Int, attempt: Attempt) -> AttemptView {
     ended_at: attempt.ended_at,
     outcome: attempt.outcome,
     message: attempt.message,
+    trial: attempt.lease.permit == :trial,
+    excused: attempt.is_excused,
   }
 }
 
-pub data KindView is Json { name: Text, submitted: Int, counts: Counts }
+pub data KindView is Json {
+  name: Text,
+  submitted: Int,
+  counts: Counts,
+  pauses: Int,
+  paused: Bool = true,
+  next_trial_at: Moment? = none,
+  trial_job: Text? = none,
+}
 
 pub fn of_kind(name: Str, kind: Kind) -> KindView {
-  KindView { name, submitted: kind.submitted, counts: kind.counts }
+  var view = KindView {
+    name,
+    submitted: kind.submitted,
+    counts: kind.counts,
+    pauses: kind.circuit.pauses,
+  }
+
+  match kind.circuit.mode {
+    :active(_) => view.paused = false
+    :paused(trial_at) => view.next_trial_at = trial_at
+    :on_trial(job_id) => view.trial_job = job_id
+  }
+
+  view
 }
 
 pub data Totals is Json { submitted: Int = 0, counts: Counts = Counts {} }
