@@ -1,0 +1,56 @@
+// Each of these runs many times, with a different crash, power failure or disk fault in `simulate`.
+import server/scenarios { move_clock, wait }
+import ./clients {
+  claim_job, client, history, is_paused, pause, report, show, submit, token_settings,
+}
+import ./main
+
+with scenarios
+
+fn with_server(scene: fn()) { scenarios.run(main.main, settings: token_settings, scene) }
+
+test "whatever fails, a submission that's retried is counted once" {
+  with_server(() => {
+    shop = client("shop").with_header("idempotency-key", "order-17")
+    body = `{"kind":"mail","payload":1}`
+    _ = simulate(() => shop.post("/jobs", body))
+    expect shop.post("/jobs", body).status() == 201
+    expect client("olga").get("/totals").body
+      == `{"submitted":1,"counts":{"waiting":1,"running":0,"done":0,"parked":0}}`
+  })
+}
+
+test "whatever fails, a report that's retried uses up one attempt" {
+  with_server(() => {
+    id = submit("mail")
+    claimed = claim_job(["mail"], lease_seconds: 86_400)
+    _ = simulate(() => report(claimed, "temporary_failure"))
+    expect report(claimed, "temporary_failure").int_at("attempts_left") == 4
+    expect history(id).int_at("items.size") == 1
+  })
+}
+
+test "whatever fails, a lease that runs out is ended once" {
+  with_server(() => {
+    id = submit("mail")
+    _ = claim_job(["mail"], lease_seconds: 1)
+    simulate(() => wait(2s))
+    wait(2m)
+    expect show(id).int_at("attempts_left") == 4 and history(id).int_at("items.size") == 1
+  })
+}
+
+test "whatever fails, a claim that's retried gets the one trial" {
+  set_time_limit(120s)
+  with_server(() => {
+    pause("mail")
+    ids = [submit("mail"), submit("mail")]
+    move_clock(30s)
+    wes = client("wes").with_header("idempotency-key", "claim-1")
+    body = `{"kinds":["mail"],"lease_seconds":86400}`
+    _ = simulate(() => wes.post("/claims", body))
+    trial = wes.post("/claims", body)
+    expect trial.text_at("id") == ids[0] and claim_job(["mail"]).status() == 204
+    expect report(trial, "success").status() == 200 and not is_paused("mail")
+  })
+}
