@@ -43,10 +43,12 @@ pub State is saved_state.Stored {
     State { jobs, payloads, history, kinds } = after
 
     none_lost = jobs.all_changes(before.jobs, (_, _, new_job) => new_job is not none)
-    tx.guard_rule("no job is lost", none_lost)
+    kept_none_lost = tx.keeps_rule("no job is lost", none_lost)
+    proved require kept_none_lost
 
     payloads_fixed = payloads.all_old_rows(before.payloads, _ => false)
-    tx.guard_rule("a payload never changes", payloads_fixed)
+    kept_payloads_fixed = tx.keeps_rule("a payload never changes", payloads_fixed)
+    proved require kept_payloads_fixed
 
     counted_once = counts_follow(before, after, :waiting)
       and counts_follow(before, after, :running)
@@ -60,15 +62,18 @@ pub State is saved_state.Stored {
         totals_before: before.kinds,
         total: kind => kind.submitted,
       )
-    tx.guard_rule("every submitted job is counted exactly once", counted_once)
+    kept_counted_once = tx.keeps_rule("every submitted job is counted exactly once", counted_once)
+    proved require kept_counted_once
 
     in_order = jobs.all_changes(before.jobs, (_, old_job, new_job) => {
       job = new_job else return true
       was = old_job else return job.stage() == :waiting and job.attempts == 0
-      is_one_step(was, job, tx.now)
+      job.kind == was.kind and is_one_step(was, job, tx.now)
     })
 
-    tx.guard_rule("a job has one worker at a time, and never runs once it's done", in_order)
+    kept_in_order =
+      tx.keeps_rule("a job has one worker at a time, and never runs once it's done", in_order)
+    proved require kept_in_order
 
     trials_follow = jobs.totals_match(
       before.jobs,
@@ -78,15 +83,22 @@ pub State is saved_state.Stored {
       totals_before: before.kinds,
       total: kind => if kind.circuit.mode is :on_trial(_) { 1 } else { 0 },
     )
-    tx.guard_rule("a kind has at most one trial out", trials_follow)
+    kept_trials_follow = tx.keeps_rule("a kind has at most one trial out", trials_follow)
+    proved require kept_trials_follow
 
     only_trials = jobs.all_changes(before.jobs, (_, old_job, new_job) => {
       job = new_job else return true
       has_started = job.stage() == :running and old_job?.stage() != :running
-      not has_started or job.is_trial() == before.is_paused(job.kind)
+      not has_started
+        or if before.is_paused(job.kind) {
+          job.is_trial()
+        } else {
+          before.has_run_outside_pauses(job)
+        }
     })
 
-    tx.guard_rule("a paused kind hands out only trials", only_trials)
+    kept_only_trials = tx.keeps_rule("a paused kind hands out only trials", only_trials)
+    proved require kept_only_trials
 
     attempts_kept = jobs.all_changes(before.jobs, (_, old_job, new_job) => {
       was = old_job else return true
@@ -94,7 +106,18 @@ pub State is saved_state.Stored {
       job.attempts_left >= was.attempts_left or before.has_run_outside_pauses(was)
     })
 
-    tx.guard_rule("a pause costs no job an attempt", attempts_kept)
+    kept_attempts = tx.keeps_rule("a pause costs no job an attempt", attempts_kept)
+    proved require kept_attempts
+
+    // The rule above finds past pauses by this number.
+    pauses_counted = kinds.all_changes(before.kinds, (name, old_kind, new_kind) => {
+      kind = new_kind else return false
+      has_paused = not before.is_paused(name) and kind.circuit.mode is not :active(_)
+      kind.circuit.pauses - (old_kind?.circuit.pauses else 0) == if has_paused { 1 } else { 0 }
+    })
+
+    kept_pauses = tx.keeps_rule("every pause is counted", pauses_counted)
+    proved require kept_pauses
 
     is_recorded = jobs.all_changes(before.jobs, (id, old_job, new_job) => {
       was = old_job else return true
@@ -102,10 +125,11 @@ pub State is saved_state.Stored {
     })
 
     history_fixed = history.all_old_rows(before.history, _ => false)
-    tx.guard_rule(
+    kept_history = tx.keeps_rule(
       "every attempt that has ended stays in the history",
       is_recorded and history_fixed,
     )
+    proved require kept_history
   }
 }
 

@@ -136,3 +136,9 @@ test "a pause costs no job an attempt" {
   expect broken_by_step(running_job, charged, each(paused, on_trial, reopened)) == rule
   expect broken_by_step(waiting_job, Job { ..running_job, attempts_left: 2 }) == rule
 }
+
+test "every pause is counted" {
+  expect broken_by(state_with(waiting_job), state => {
+    _ = state.kinds.update("mail", kind => { kind.circuit = Circuit { ..paused, pauses: 0 } })
+  }) == "every pause is counted"
+}
