@@ -40,6 +40,15 @@ pub fn Circuit.excuses(self, permit: Permit) -> Bool {
 }
 
 pub fn Circuit.end_attempt(edit self, permit: Permit, has_failed: Bool, now: Moment) {
+  // A pause ends when a trial succeeds, and in no other way.
+  claim if old @mode is not :active(_) {
+    (@mode is :active(_)) == (permit == :trial and not has_failed)
+  }
+
+  // Work that goes well never pauses a kind, and a pause always has a time for its next trial.
+  claim if old @mode is :active(_) and not has_failed { @mode is :active(_) }
+  claim if @mode != old @mode and @mode is not :active(_) { @mode == :paused(now + 30s) }
+
   if permit == :trial {
     if @mode is not :on_trial(_) {
       panic("a kind is on trial for as long as its trial job runs")

@@ -73,6 +73,19 @@ pub fn Job.start(edit self, take lease: Lease) {
 pub fn Job.after_attempt(self, outcome: Outcome, is_excused: Bool, now: Moment) -> Job {
   require @status is :running(_)
 
+  spec may_retry = outcome is :temporary_failure | :lease_expired
+  claim (result.status == :done) == (outcome == :success)
+  claim if outcome == :permanent_failure { result.status == :parked(:permanent_failure) }
+  claim result.attempts_left
+    == @attempts_left - if outcome != :success and not is_excused { 1 } else { 0 }
+  claim if may_retry and result.attempts_left == 0 { result.status == :parked(:too_many_failures) }
+  claim if may_retry and result.attempts_left > 0 {
+    result.status == :waiting(now + retry_delay(@max_attempts - @attempts_left))
+  }
+
+  // An outage alone never parks a job.
+  claim if may_retry and is_excused { result.status is :waiting(_) }
+
   attempts_left = if outcome == :success or is_excused {
     @attempts_left
   } else {
@@ -99,9 +112,18 @@ pub fn Job.revived(self, now: Moment) -> Job {
 
 const first_delay = 10s
 const longest_delay = 1h
+const doublings_to_longest = 9
 
-fn retry_delay(earlier_failures: Int) -> Duration {
-  var delay = first_delay
-  for _ in 0..earlier_failures { delay = min(delay * 2, longest_delay) }
-  delay
+fn retry_delay(earlier_failures: Size) -> Duration {
+  // A failing job is neither retried at once nor forgotten.
+  claim 10s <= result <= 1h
+
+  if earlier_failures >= doublings_to_longest { return longest_delay }
+  first_delay * (1 << earlier_failures)
+}
+
+pub proof fn delays_double(earlier_failures: Size) {
+  require earlier_failures < 100
+  claim retry_delay(0) == 10s
+  claim retry_delay(earlier_failures + 1) == min(retry_delay(earlier_failures) * 2, 1h)
 }
