@@ -46,7 +46,7 @@ test "a submission that's out of range is refused" {
   })
 }
 
-test "a job's payload comes back exactly as it was sent" {
+test "a job's payload comes back with its numbers and escapes as they were sent" {
   with_server(() => {
     payload = each(`null`, `"é\n"`, `{"to":"ann","n":12345678901234567890.10,"tags":[]}`)
     id = client("shop").post("/jobs", "\{\"kind\":\"mail\",\"payload\":{payload}}").text_at("id")
@@ -121,5 +121,25 @@ test "when three workers want two jobs, each job goes to one of them" {
     replies = simulate(only: [], () => tasks.map_index(3, _ => claim_job(["mail"])))
     expect replies.count(reply => reply.status() == 204) == 1
     for id in ids { expect replies.count(reply => reply.contains(id)) == 1 }
+  })
+}
+
+fn nested(depth: Size) -> Text { "[".repeat(depth) + "]".repeat(depth) }
+fn job_with(payload: Str) -> Text { "\{\"kind\":\"mail\",\"payload\": {payload} }" }
+
+// A payload that was saved but couldn't be sent would stay at the front of its line for good.
+test "an odd payload is either refused or can be claimed" {
+  with_server(() => {
+    for payload in [nested(10_001), `{"a":1,"a":2}`] {
+      expect client("shop").post("/jobs", job_with(payload)).status() == 400
+    }
+
+    for payload in [nested(10_000), `"\ud800"`, `1e999`, `"\u0000"`] {
+      expect client("shop").post("/jobs", job_with(payload)).status() == 201
+      expect claim_job(["mail"]).body.contains("\"payload\":{payload}")
+    }
+
+    expect client("shop").post("/jobs", job_with(`[ 1 , " 2 " ]`)).status() == 201
+    expect claim_job(["mail"]).body.contains(`"payload":[1," 2 "]`)
   })
 }
