@@ -20,3 +20,22 @@ SPEC.md is silent on these, so each has an answer for now.
 4. A job is with one worker at a time, and a job that's done never runs again.
 5. A job that keeps failing waits longer each time, and is parked when its attempts are used up.
 6. Every attempt that has ended is in its job's history, and is never rewritten.
+
+## Other rules
+- Of ready jobs with the same priority, the one that has been ready longest goes first. A retried or
+  revived job joins the back of that line. Priority is strict, so urgent jobs can starve the others.
+- Against a worker's other kinds, a trial has the priority of its kind's most urgent ready job, and
+  joins the line when it falls due.
+- A trial's job has to be ready, so a trial can be later than 30 seconds if every job is delayed.
+- The failure that starts a pause isn't excused. An excused failure still delays its job, but doesn't
+  make later delays longer. An excused permanent failure still parks its job.
+- An attempt that began before a pause has no say in ending it, or in starting the next.
+- Leases can't be extended, and keep running while the server is down. A trial whose worker has died
+  holds up its kind until its lease ends.
+- Any parked job can be revived, whatever parked it. Its delays start over, and its attempts' numbers
+  go on from where they were.
+- A report that's sent again gets the job as it is now. One with another outcome gets 409.
+- A kind's name is 1 to 100 ASCII letters, digits or any of `_-.:`, and starts with a letter. A kind
+  begins with its first job and is never removed. Past 10,000 kinds, a new one gets 409.
+- A payload is passed on as it was written, apart from the whitespace between its tokens. One that
+  repeats a key in an object, or is nested more than 10,000 deep, gets 400.
