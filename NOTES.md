@@ -32,6 +32,8 @@ SPEC.md is silent on these, so each has an answer for now.
 - An attempt that began before a pause has no say in ending it, or in starting the next.
 - Leases can't be extended, and keep running while the server is down. A trial whose worker has died
   holds up its kind until its lease ends.
+- Times are dates on the machine's clock. If it's set back, a job, a trial or a lease's end that was
+  due by then waits until the clock reaches its time again. If it's set forward, leases end early.
 - Any parked job can be revived, whatever parked it. Its delays start over, and its attempts' numbers
   go on from where they were.
 - A report that's sent again gets the job as it is now. One with another outcome gets 409.

@@ -1,5 +1,5 @@
 // Each of these runs many times, with a different crash, power failure or disk fault in `simulate`.
-import server/scenarios { move_clock, wait }
+import server/scenarios { checkpoint, move_clock, wait }
 import ./clients {
   claim_job, client, history, is_paused, pause, report, show, submit, token_settings,
 }
@@ -48,8 +48,16 @@ test "whatever fails, a claim that's retried gets the one trial" {
     move_clock(30s)
     wes = client("wes").with_header("idempotency-key", "claim-1")
     body = `{"kinds":["mail"],"lease_seconds":86400}`
+    due_by = checkpoint().at
     _ = simulate(() => wes.post("/claims", body))
-    trial = wes.post("/claims", body)
+    var trial = wes.post("/claims", body)
+    if trial.status() == 204 {
+      // The trial wasn't due, which is only right if the date was set back. It comes when it is.
+      expect checkpoint().at < due_by
+      move_clock(Duration.from_ms(due_by - checkpoint().at))
+      trial = claim_job(["mail"])
+    }
+
     expect trial.text_at("id") == ids[0] and claim_job(["mail"]).status() == 204
     expect report(trial, "success").status() == 200 and not is_paused("mail")
   })

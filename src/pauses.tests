@@ -127,3 +127,15 @@ test "a trial's permanent failure parks its job, which waits out the pause if it
     expect revive(id).text_at("state") == "waiting" and claim_job(["mail"]).status() == 204
   })
 }
+
+test "a clock that's set back makes a pause longer, and costs no attempt" {
+  with_server(() => {
+    pause("mail")
+    _ = submit("mail")
+    move_clock(30s - 1h)
+    expect claim_job(["mail"]).status() == 204
+    move_clock(1h)
+    trial = claim_job(["mail"])
+    expect trial.json_at("lease.trial") == "true" and trial.int_at("attempts_left") == 5
+  })
+}
