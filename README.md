@@ -39,7 +39,9 @@ A write is on disk before it's answered. In another shell, take a job from start
 A list is `{"items":[…],"next":"…"}`. Pass `next` back as `cursor` until it's missing, and set the
 page's size with `limit` (up to 500). An error is `{"error":"code","message":"…"}`. A body may take
 256 KiB. To retry a submission or a claim safely, send it with an `Idempotency-Key` header, which is
-remembered for a day. Use a new key for each poll. A report can simply be sent again.
+remembered for a day. Use a new key for each poll. A claim that's sent again gets the same lease for
+as long as that lasts, and 409 `lease_ended` once it has run out or been reported on. A report can
+simply be sent again.
 
 ## Retries and pauses
 - **Retries.** After a temporary failure a job waits 10 seconds, then twice as long each time, up to

@@ -58,6 +58,12 @@ pub fn start(edit state: State, id: Str, worker: Str, now: Moment, lease_time: D
   job
 }
 
+// Returns whether this attempt is still running, and its lease hasn't run out.
+pub fn is_leased(state: State, id: Str, attempt: Int, now: Moment) -> Bool {
+  job = state.jobs.get(id) else panic("no job is ever removed")
+  job.attempts == attempt and job.status is :running(lease) and now < lease.ends_at
+}
+
 // A worker's word on how one of its attempts went.
 pub data Report { worker: Text, attempt: Int, outcome: Outcome, message: Text? = none }
 

@@ -11,6 +11,14 @@ test "at the limit on kinds, only a new kind is refused" {
   }
 }
 
+test "an attempt is leased until the moment that its lease ends" {
+  var state = State {}
+  now = Moment.epoch()
+  _ = submit(edit state, "a", new_job("mail"), "shop", now)
+  _ = start(edit state, "a", "wes", now, 5s)
+  expect is_leased(state, "a", 1, now + 5s - 1ms) and not is_leased(state, "a", 1, now + 5s)
+}
+
 test "a report is refused from the moment that its lease ends, before the job is taken back" {
   var state = State {}
   now = Moment.epoch()

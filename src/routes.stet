@@ -44,12 +44,25 @@ type LeaseSeconds = Int where 1 <= it <= 86_400
 data Wanted is Json { kinds: KindNames, lease_seconds: LeaseSeconds = 300 }
 
 fn claim_job(worker: Worker, request: Request, wanted: Wanted) -> Response {
-  database.write(request, worker.caller, (state, tx) => {
+  response = database.write(request, worker.caller, (state, tx) => {
     id = picking.next_job(state, wanted.kinds, tx.now) else return http.empty(204)
     lease_time = Duration.from_seconds(wanted.lease_seconds)
     job = queue.start(edit state, id, tx.user_id, tx.now, lease_time)
     http.json_of(200, JobView { ..views.of_job(id, job), payload: queue.payload_of(state, id) })
   })
+
+  if response.is_repeat and response.status == 200 { check_still_leased(request, response) }
+  response
+}
+
+// A claim's reply is remembered for a day, and by then its job may be with another worker.
+fn check_still_leased(request: Request, first_reply: Response) {
+  job = json.parse(first_reply.bytes() else panic("a claim's reply has no secret"))
+  (id, attempt) = (job.at("id").text(), job.at("lease").at("attempt").int())
+  now = Clock.now()
+  if not database.read(request, state => queue.is_leased(state, id, attempt, now)) {
+    fail error.conflict("That claim's lease has ended. Use a new key.", code: "lease_ended")
+  }
 }
 
 type Reportable = Outcome

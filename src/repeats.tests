@@ -1,0 +1,83 @@
+// Scenes about a claim that's sent again with its Idempotency-Key.
+import server/scenarios { Reply, kill, move_clock, start, wait }
+import ./clients { claim_job, client, pause, report, show, submit, token_settings }
+import ./main
+
+with scenarios
+
+fn with_server(scene: fn()) { scenarios.run(main.main, settings: token_settings, scene) }
+
+fn claim_with_key() -> Reply {
+  wes = client("wes").with_header("idempotency-key", "claim-1")
+  wes.post("/claims", `{"kinds":["mail"],"lease_seconds":20}`)
+}
+
+fn is_refused(reply: Reply) -> Bool {
+  reply.status() == 409 and reply.text_at("error") == "lease_ended"
+}
+
+test "a repeated claim gets the same lease while that lasts, and no job afterward" {
+  with_server(() => {
+    ids = [submit("mail"), submit("mail")]
+    first = claim_with_key()
+    kill()
+    start([])
+    move_clock(19s)
+    expect claim_with_key().body == first.body
+
+    move_clock(1s)
+    expect is_refused(claim_with_key())
+    wait(3s)
+    expect show(ids[0]).text_at("state") == "waiting" and is_refused(claim_with_key())
+    expect show(ids[1]).int_at("attempts") == 0
+  })
+}
+
+test "a repeated claim doesn't hand out a trial that another worker now holds" {
+  with_server(() => {
+    pause("mail")
+    id = submit("mail")
+    move_clock(30s)
+    expect claim_with_key().json_at("lease.trial") == "true"
+    wait(51s)
+    trial = claim_job(["mail"], worker: each("wanda", "wes"))
+    expect trial.text_at("id") == id and trial.json_at("lease.trial") == "true"
+    expect is_refused(claim_with_key())
+  })
+}
+
+test "a repeated claim doesn't hand out a job whose attempt has been reported" {
+  with_server(() => {
+    _ = submit("mail")
+    _ = report(claim_with_key(), each("success", "temporary_failure", "permanent_failure"))
+    expect is_refused(claim_with_key())
+  })
+}
+
+test "a repeated claim that found no job still finds none" {
+  with_server(() => {
+    expect claim_with_key().status() == 204
+    id = submit("mail")
+    expect claim_with_key().status() == 204 and show(id).int_at("attempts") == 0
+  })
+}
+
+test "two workers who choose the same key get different jobs" {
+  with_server(() => {
+    ids = [submit("mail"), submit("mail")]
+    expect claim_with_key().text_at("id") == ids[0]
+    wanda = client("wanda").with_header("idempotency-key", "claim-1")
+    expect wanda.post("/claims", `{"kinds":["mail"],"lease_seconds":20}`).text_at("id") == ids[1]
+  })
+}
+
+// A repeat reads its lease back from the first reply, which also holds the payload.
+test "a claim can be repeated whatever its payload" {
+  with_server(() => {
+    deepest = "[".repeat(10_000) + "]".repeat(10_000)
+    payload = each(deepest, `"\ud800"`, `1e999`, `{"id":"other","lease":{"attempt":7}}`)
+    _ = client("shop").post("/jobs", "\{\"kind\":\"mail\",\"payload\":{payload}}")
+    first = claim_with_key()
+    expect first.status() == 200 and claim_with_key().body == first.body
+  })
+}
