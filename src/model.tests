@@ -1,4 +1,5 @@
 // Compares the queue with a slow, plain model that has no indexes and no counters.
+import error
 import json
 import random
 import server/saved_state
@@ -6,6 +7,7 @@ import ./job { KindName, MaxAttempts, Outcome, Priority, Stage }
 import ./picking
 import ./queue { NewJob, Report }
 import ./state { State }
+import ./views { AttemptView, LeaseView }
 
 data ModelJob {
   kind: Text,
@@ -14,17 +16,19 @@ data ModelJob {
   since: Moment,  // when it's ready
   stage: Stage = :waiting,
   failures: Int = 0,
-  attempts: Int = 0,
-  is_trial: Bool = false,
+  lease: LeaseView? = none,
   has_met_pause: Bool = false,  // during its latest attempt
+  history: List<AttemptView> = [],
 }
 
+fn ModelJob.is_trial(self) -> Bool { @lease?.trial == true }
+
 // `trial_at` is none unless the kind is paused.
-data ModelKind { results: List<(Moment, Bool)> = [], trial_at: Moment? = none }
+data ModelKind { results: List<(Moment, Bool)> = [], trial_at: Moment? = none, pauses: Int = 0 }
 
 type Model { jobs: List<ModelJob> = [], kinds: Map<Text, ModelKind> = Map() }
 
-fn Model.hand_out(edit self, kinds: [KindName], now: Moment) -> Int? {
+fn Model.hand_out(edit self, kinds: [KindName], now: Moment, ends_at: Moment) -> Int? {
   var offers = List<(Int, Moment, Int)>()
   for name in kinds {
     ready = List.filled_by(@jobs.size, at => at).filter(at => {
@@ -32,7 +36,7 @@ fn Model.hand_out(edit self, kinds: [KindName], now: Moment) -> Int? {
     })
 
     if @kinds.get(name)?.trial_at is some(due) {
-      if due > now or @jobs.any(job => job.kind == name and job.is_trial) { continue }
+      if due > now or @jobs.any(job => job.kind == name and job.is_trial()) { continue }
       oldest = ready.min_by(at => @jobs[at].since) else continue
       for at in ready {
         offers.push((-@jobs[at].priority, max(due, @jobs[oldest].since), oldest))
@@ -45,16 +49,28 @@ fn Model.hand_out(edit self, kinds: [KindName], now: Moment) -> Int? {
   (_, _, chosen) = try offers.min()
   edit job = @jobs[chosen]
   job.stage = :running
-  job.attempts += 1
-  job.is_trial = @kinds.get(job.kind)?.trial_at is not none
-  job.has_met_pause = job.is_trial
+  trial = @kinds.get(job.kind)?.trial_at is not none
+  attempt = job.history.size + 1
+  job.lease = LeaseView { attempt, worker: "wes", started_at: now, ends_at, trial }
+  job.has_met_pause = trial
   chosen
 }
 
 fn Model.finish(edit self, at: Int, outcome: Outcome, now: Moment) {
   was = copy @jobs[at]
   edit job = @jobs[at]
-  job.is_trial = false
+  lease = job.lease.take() else panic("the job isn't running")
+  job.history.push(AttemptView {
+    attempt: lease.attempt,
+    worker: lease.worker,
+    started_at: lease.started_at,
+    ended_at: now,
+    outcome,
+    message: none,
+    trial: lease.trial,
+    excused: was.has_met_pause,
+  })
+
   if outcome != :success and not was.has_met_pause { job.failures += 1 }
   job.since = now + Duration.from_seconds(min(10 * 2.pow(was.failures), 3600))
   job.stage = if outcome == :success {
@@ -66,14 +82,16 @@ fn Model.finish(edit self, at: Int, outcome: Outcome, now: Moment) {
   }
 
   edit kind = @kinds.get_or_insert(was.kind, ModelKind {})
-  if was.is_trial {
-    kind = ModelKind { trial_at: if outcome == :success { none } else { now + 30s } }
+  if lease.trial {
+    kind.results = []
+    kind.trial_at = if outcome == :success { none } else { now + 30s }
   } else if not was.has_met_pause {
     kind.results.push((now, outcome != :success))
     recent = kind.results.last_items(20).filter(((time, _)) => time + 1h > now)
     failed = recent.count(((_, has_failed)) => has_failed)
     if outcome != :success and recent.size >= 10 and failed > recent.size - failed {
       kind.trial_at = now + 30s
+      kind.pauses += 1
       for edit other in @jobs {
         if other.kind == was.kind { other.has_met_pause = true }
       }
@@ -85,8 +103,8 @@ fn id_of(at: Int) -> Text { at.zero_pad(4) }
 
 const kind_names: List<KindName> = ["mail", "mail.bulk"]
 
-// Takes one random step in both.
-fn step(edit state: State, edit model: Model, edit rng: random.Rng, now: Moment) {
+// Takes one random step in both, and returns who took it.
+fn step(edit state: State, edit model: Model, edit rng: random.Rng, now: Moment) -> Text {
   roll = rng.below(10)
   if roll < 2 {
     kind = kind_names[rng.below(2)]
@@ -95,34 +113,41 @@ fn step(edit state: State, edit model: Model, edit rng: random.Rng, now: Moment)
     new = NewJob { kind, payload: json.encode_raw(1), priority, max_attempts }
     _ = queue.submit(edit state, id_of(model.jobs.size), new, "shop", now)
     model.jobs.push(ModelJob { kind, priority, allowed: max_attempts, since: now })
+    "shop"
   } else if roll < 6 {
     kinds = kind_names.filter(_ => rng.below(4) > 0)
+    lease_time = [1s, 10s, 5m, 24h, 24h][rng.below(5)]
     id = picking.next_job(state, kinds, now)
-    expect id == model.hand_out(kinds, now).map(at => id_of(at))
-    if id is some(chosen) { _ = queue.start(edit state, chosen, "wes", now, 1000h) }
+    expect id == model.hand_out(kinds, now, now + lease_time).map(at => id_of(at))
+    if id is some(chosen) { _ = queue.start(edit state, chosen, "wes", now, lease_time) }
+    "wes"
   } else if roll < 9 {
-    at = any_job(model, :running, edit rng) else return
+    at = any_job(model, :running, edit rng) else return ""
+    lease = copy model.jobs[at].lease else panic("a running job has a lease")
     outcomes: List<Outcome> = [
       :success,
       :success,
       :temporary_failure,
       :temporary_failure,
       :permanent_failure,
-      :lease_expired,
     ]
     outcome = outcomes[rng.below(outcomes.size)]
-    if outcome == :lease_expired {
+    sent = Report { worker: "wes", attempt: lease.attempt, outcome }
+    if now >= lease.ends_at {
+      expect queue.report(edit state, id_of(at), sent, now) fails error.Error { status: 409, .. }
       queue.expire_lease(edit state, id_of(at), now)
-    } else {
-      sent = Report { worker: "wes", attempt: model.jobs[at].attempts, outcome }
-      _ = queue.report(edit state, id_of(at), sent, now)
+      model.finish(at, :lease_expired, now)
+      return ""
     }
 
+    _ = queue.report(edit state, id_of(at), sent, now)
     model.finish(at, outcome, now)
+    "wes"
   } else {
-    at = any_job(model, :parked, edit rng) else return
+    at = any_job(model, :parked, edit rng) else return ""
     _ = queue.revive(edit state, id_of(at), now)
     model.jobs[at] = ModelJob { ..model.jobs[at], stage: :waiting, failures: 0, since: now }
+    "olga"
   }
 }
 
@@ -131,20 +156,34 @@ fn any_job(model: Model, stage: Stage, edit rng: random.Rng) -> Int? {
   if found.is_empty() { none } else { found[rng.below(found.size)] }
 }
 
+// Compares what callers would be shown.
 fn expect_same(state: State, model: Model) {
   for at, modeled in model.jobs {
-    job = state.jobs.get(id_of(at)) else panic("a job was lost")
-    expect job.stage() == modeled.stage and job.is_trial() == modeled.is_trial
+    job = views.of_job(id_of(at), state.jobs.get(id_of(at)) else panic("a job was lost"))
+    expect job.state == modeled.stage and job.lease == modeled.lease
     expect job.attempts_left == modeled.allowed - modeled.failures
-    if job.status is :waiting(ready_at) { expect ready_at == modeled.since }
+    expect job.ready_at == if modeled.stage == :waiting { some(modeled.since) } else { none }
   }
 
-  for (name, kind) in state.kinds.all().to_list() {
-    expect (kind.circuit.mode is :active(_)) == (model.kinds.get(name)?.trial_at is none)
+  for (name, stored) in state.kinds.all().to_list() {
+    kind = views.of_kind(name, stored)
+    modeled = model.kinds.get(name) else ModelKind {}
+    trial = model.jobs.find_where(job => job.kind == name and job.is_trial())
+    expect kind.paused == (modeled.trial_at is not none) and kind.pauses == modeled.pauses
+    expect kind.trial_job == trial.map(at => id_of(at))
+    expect kind.next_trial_at == if trial is none { modeled.trial_at } else { none }
     for stage in Stage.all {
       expect kind.counts.at(stage)
         == model.jobs.count(job => job.kind == name and job.stage == stage)
     }
+  }
+}
+
+fn expect_same_histories(state: State, model: Model) {
+  for at, modeled in model.jobs {
+    rows = state.history.all().under(id_of(at)).to_list()
+    expect rows.map((((_, number), attempt)) => views.of_attempt(number, attempt))
+      == modeled.history
   }
 }
 
@@ -153,14 +192,17 @@ test "the queue agrees with the model, and keeps the store's rules" {
   for _ in 0..600 {
     now += if rng.below(200) == 0 { 55m } else { [0s, 0s, 1s, 10s][rng.below(4)] }
     before = copy state
-    step(edit state, edit model, edit rng, now)
+    caller = step(edit state, edit model, edit rng, now)
     expect_same(state, model)
 
-    var tx = saved_state.fake_tx("", now)
+    var tx = saved_state.fake_tx(caller, now)
     saved_state.run_rules(before, state, edit tx)
     expect tx.broken_rule is none
   }
 
-  // A run that never paused a kind would have tested little.
+  expect_same_histories(state, model)
+
+  // A run that never paused a kind, or never let a lease run out, would have tested little.
+  expect model.jobs.any(job => job.history.any(attempt => attempt.outcome == :lease_expired))
   expect state.kinds.all().values().any(kind => kind.circuit.pauses > 0)
 }
