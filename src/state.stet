@@ -50,6 +50,26 @@ pub State is saved_state.Stored {
     kept_payloads_fixed = tx.keeps_rule("a payload never changes", payloads_fixed)
     proved require kept_payloads_fixed
 
+    paired = jobs.all_changes(
+      before.jobs,
+      (id, old_job, _) => old_job is not none or payloads.has(id),
+    ) and payloads.all_changes(before.payloads, (id, _, _) => jobs.has(id))
+    kept_paired = tx.keeps_rule("a job and its payload are saved together", paired)
+    proved require kept_paired
+
+    terms_fixed = jobs.all_changes(before.jobs, (_, old_job, new_job) => {
+      job = new_job else return true
+      was = old_job else return job.producer == tx.user_id and job.submitted_at == tx.now
+      job.kind == was.kind
+        and job.priority == was.priority
+        and job.max_attempts == was.max_attempts
+        and job.producer == was.producer
+        and job.submitted_at == was.submitted_at
+    })
+
+    kept_terms = tx.keeps_rule("a job keeps the terms that its producer gave it", terms_fixed)
+    proved require kept_terms
+
     counted_once = counts_follow(before, after, :waiting)
       and counts_follow(before, after, :running)
       and counts_follow(before, after, :done)
@@ -68,7 +88,7 @@ pub State is saved_state.Stored {
     in_order = jobs.all_changes(before.jobs, (_, old_job, new_job) => {
       job = new_job else return true
       was = old_job else return job.stage() == :waiting and job.attempts == 0
-      job.kind == was.kind and is_one_step(was, job, tx.now)
+      is_one_step(was, job, tx.now)
     })
 
     kept_in_order =

@@ -3,6 +3,7 @@
 
 import ./circuit { Circuit }
 import ./job { Lease }
+import ./kind { Counts }
 
 const start = Moment.epoch()
 
@@ -15,6 +16,8 @@ const waiting_job = Job {
   status: :waiting(start),
   attempts_left: 3,
 }
+
+const new_job = Job { ..waiting_job, attempts_left: 5 }
 
 const lease = Lease { worker: "wes", started_at: start, ends_at: start + 5m, permit: :ordinary(0) }
 const running_job = Job { ..waiting_job, status: :running(lease), attempts: 1 }
@@ -38,11 +41,25 @@ fn state_with(job: Job, circuit: Circuit = Circuit {}) -> State {
 }
 
 // Returns the name of the first rule that the edit breaks, or "" if it breaks none.
-fn broken_by(before: State, make_edit: fn(edit State)) -> Text {
-  var after = copy before, tx = saved_state.fake_tx("", start)
+fn broken_by(
+  before: State,
+  caller: Str = "wes",
+  now: Moment = start,
+  make_edit: fn(edit State),
+) -> Text {
+  var after = copy before, tx = saved_state.fake_tx(caller, now)
   make_edit(edit after)
   saved_state.run_rules(before, after, edit tx)
   if tx.broken_rule is some(rule) { "{rule.text()}" } else { "" }
+}
+
+// Returns the rule that's broken if the shop submits this job.
+fn broken_by_new(job: Job) -> Text {
+  broken_by(State {}, "shop", state => {
+    state.kinds.insert("mail", Kind { submitted: 1, counts: Counts { waiting: 1 } })
+    state.jobs.insert("a", job)
+    state.payloads.insert("a", "1")
+  })
 }
 
 // Returns the rule that's broken if `was` becomes `job`, with the counts kept right.
@@ -63,11 +80,37 @@ test "a payload never changes" {
     == "a payload never changes"
 }
 
+test "a job and its payload are saved together" {
+  rule = "a job and its payload are saved together"
+  expect broken_by_new(new_job) == ""
+  expect broken_by(State {}, "shop", state => state.jobs.insert("a", new_job)) == rule
+  expect broken_by(State {}, "shop", state => state.payloads.insert("a", "1")) == rule
+}
+
+test "a job keeps the terms that its producer gave it" {
+  rule = "a job keeps the terms that its producer gave it"
+  expect broken_by_new(Job { ..new_job, producer: "blog" }) == rule
+  expect broken_by_new(Job { ..new_job, submitted_at: start + 1ms }) == rule
+  for altered in [
+    Job { ..running_job, kind: "video" },
+    Job { ..running_job, priority: 51 },
+    Job { ..running_job, max_attempts: 6 },
+    Job { ..running_job, producer: "blog" },
+    Job { ..running_job, submitted_at: start + 1ms },
+  ] {
+    expect broken_by_step(waiting_job, altered) == rule
+  }
+}
+
 test "every submitted job is counted exactly once" {
   before = state_with(waiting_job)
   rule = "every submitted job is counted exactly once"
   stage = each(Stage.all)
-  expect broken_by(before, state => state.jobs.insert("b", waiting_job)) == rule
+  expect broken_by(before, "shop", state => {
+    state.jobs.insert("b", new_job)
+    state.payloads.insert("b", "1")
+  }) == rule
+
   expect broken_by(before, state => {
     _ = state.kinds.update("mail", kind => kind.counts.add(stage, 1))
   }) == rule
