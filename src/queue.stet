@@ -92,6 +92,10 @@ fn lease_expired() -> error.Error {
 
 // Takes a job back from a worker that didn't report in time.
 pub fn expire_lease(edit state: State, id: Str, now: Moment) {
+  if state.jobs.get(id)?.status is some(:running(lease)) and now < lease.ends_at {
+    panic("a lease only falls due once it has ended")
+  }
+
   _ = end_attempt(edit state, id, :lease_expired, none, now)
 }
 

@@ -1,7 +1,7 @@
 // The stored data, and the rules that every change to it has to follow.
 import server/saved_state { Tx }
 import server/store
-import ./job { Attempt, Job, Stage }
+import ./job { Attempt, Job, Outcome, Stage, Status }
 import ./kind { Kind }
 
 // Jobs are kept for good, so whatever grows with them is on disk.
@@ -141,7 +141,8 @@ pub State is saved_state.Stored {
 
     is_recorded = jobs.all_changes(before.jobs, (id, old_job, new_job) => {
       was = old_job else return true
-      was.stage() != :running or new_job?.stage() == :running or history.has((id, was.attempts))
+      if was.stage() != :running or new_job?.stage() == :running { return true }
+      history.has((id, was.attempts)) and not before.history.has((id, was.attempts))
     })
 
     history_fixed = history.all_old_rows(before.history, _ => false)
@@ -150,6 +151,39 @@ pub State is saved_state.Stored {
       is_recorded and history_fixed,
     )
     proved require kept_history
+
+    history_true = history.all_changes(before.history, ((id, number), _, new_attempt) => {
+      attempt = new_attempt else return true
+      was = before.jobs.get(id) else return false
+      job = jobs.get(id) else return false
+      was.status == :running(attempt.lease)
+        and number == was.attempts
+        and attempt.ended_at == tx.now
+        and attempt.is_excused == not before.has_run_outside_pauses(was)
+        and can_lead_to(attempt.outcome, job.status)
+    })
+
+    kept_history_true = tx.keeps_rule("the history says what happened to the job", history_true)
+    proved require kept_history_true
+
+    leases_granted = jobs.all_changes(before.jobs, (_, old_job, new_job) => {
+      some(:running(lease)) = new_job?.status else return true
+      old_job?.stage() == :running
+        or (lease.worker == tx.user_id and lease.started_at == tx.now and tx.now < lease.ends_at)
+    })
+
+    // By the two rules on the history, a lease can't end without a new row there.
+    leases_honored = history.all_changes(before.history, (_, _, new_attempt) => {
+      attempt = new_attempt else return true
+      if attempt.outcome == :lease_expired { return tx.now >= attempt.lease.ends_at }
+      tx.now < attempt.lease.ends_at and tx.user_id == attempt.lease.worker
+    })
+
+    kept_leases = tx.keeps_rule(
+      "a lease lasts until its worker reports or its time is up",
+      leases_granted and leases_honored,
+    )
+    proved require kept_leases
   }
 }
 
@@ -172,6 +206,13 @@ fn is_one_step(was: Job, job: Job, now: Moment) -> Bool {
       job.attempts == was.attempts
     else => job == was
   }
+}
+
+table can_lead_to(outcome: Outcome, status: Status) -> Bool {
+  :success                             | :done                       => true
+  :permanent_failure                   | :parked(:permanent_failure) => true
+  :temporary_failure or :lease_expired | :waiting(_) or :parked(:too_many_failures) => true
+  _                                    | _                           => false
 }
 
 fn State.is_paused(self, kind_name: Str) -> Bool {

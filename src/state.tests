@@ -21,6 +21,7 @@ const new_job = Job { ..waiting_job, attempts_left: 5 }
 
 const lease = Lease { worker: "wes", started_at: start, ends_at: start + 5m, permit: :ordinary(0) }
 const running_job = Job { ..waiting_job, status: :running(lease), attempts: 1 }
+const done_job = Job { ..running_job, status: :done }
 
 const ended_attempt = Attempt {
   lease,
@@ -62,12 +63,32 @@ fn broken_by_new(job: Job) -> Text {
   })
 }
 
-// Returns the rule that's broken if `was` becomes `job`, with the counts kept right.
+// Returns the rule that's broken if `was` becomes `job`, with the counts and the history kept
+// right.
 fn broken_by_step(was: Job, job: Job, circuit: Circuit = Circuit {}) -> Text {
+  outcome: Outcome = match job.status {
+    :done => :success
+    :parked(:permanent_failure) => :permanent_failure
+    else => :temporary_failure
+  }
+
+  attempt = Attempt { ..ended_attempt, outcome, is_excused: circuit != Circuit {} }
   broken_by(state_with(was, circuit), state => {
-    state.jobs.put("a", job)
-    if was.stage() == :running { state.history.insert(("a", was.attempts), ended_attempt) }
-    _ = state.kinds.update("mail", kind => kind.counts.move(was.stage(), job.stage()))
+    move_job(edit state, was, job)
+    if was.stage() == :running { state.history.insert(("a", was.attempts), attempt) }
+  })
+}
+
+fn move_job(edit state: State, was: Job, job: Job) {
+  state.jobs.put("a", job)
+  _ = state.kinds.update("mail", kind => kind.counts.move(was.stage(), job.stage()))
+}
+
+// Returns the rule that's broken if the running job is done, with this row in its history.
+fn broken_by_row(attempt: Attempt, caller: Str = "wes", now: Moment = start) -> Text {
+  broken_by(state_with(running_job), caller, now, state => {
+    move_job(edit state, running_job, done_job)
+    state.history.insert(("a", 1), attempt)
   })
 }
 
@@ -133,7 +154,6 @@ test "a job starts only when it's ready, and only once" {
 }
 
 test "a job that's done never runs again, and one that never ran isn't done" {
-  done_job = Job { ..running_job, status: :done }
   expect broken_by_step(running_job, done_job) == ""
   expect broken_by_step(done_job, Job { ..running_job, attempts: 2 }) == step_rule
   expect broken_by_step(done_job, Job { ..waiting_job, attempts: 1 }) == step_rule
@@ -143,16 +163,90 @@ test "a job that's done never runs again, and one that never ran isn't done" {
 test "every attempt that has ended stays in the history" {
   rule = "every attempt that has ended stays in the history"
   var before = state_with(running_job)
-  expect broken_by(before, state => {
-    state.jobs.put("a", Job { ..running_job, status: :done })
-    _ = state.kinds.update("mail", kind => kind.counts.move(:running, :done))
-  }) == rule
+  expect broken_by(before, state => move_job(edit state, running_job, done_job)) == rule
 
+  // A row that was there already doesn't record it.
   before.history.insert(("a", 1), ended_attempt)
+  expect broken_by(before, state => move_job(edit state, running_job, done_job)) == rule
   expect broken_by(before, state => state.history.remove(("a", 1))) == rule
   expect broken_by(before, state => {
     state.history.put(("a", 1), Attempt { ..ended_attempt, outcome: :permanent_failure })
   }) == rule
+}
+
+const history_rule = "the history says what happened to the job"
+
+test "a history row belongs to an attempt that has just ended" {
+  id = each("a", "nothing")
+  before = state_with(each(waiting_job, running_job, done_job))
+  expect broken_by(before, state => state.history.insert((id, 1), ended_attempt)) == history_rule
+  expect broken_by(state_with(running_job), state => {
+    move_job(edit state, running_job, done_job)
+    for number in [1, 2] { state.history.insert(("a", number), ended_attempt) }
+  }) == history_rule
+}
+
+test "a history row has its attempt's lease, time and excuse" {
+  expect broken_by_row(ended_attempt) == ""
+  for false_row in [
+    Attempt { ..ended_attempt, lease: Lease { ..lease, permit: :trial } },
+    Attempt { ..ended_attempt, ended_at: lease.ends_at },
+    Attempt { ..ended_attempt, is_excused: true },
+  ] {
+    expect broken_by_row(false_row) == history_rule
+  }
+}
+
+test "a history row has the outcome that moved the job" {
+  outcome = each(Outcome.all)
+  now = if outcome == :lease_expired { lease.ends_at } else { start }
+  may_retry = outcome is :temporary_failure | :lease_expired
+  for (attempts_left, job, is_right) in [
+    (3, done_job, outcome == :success),
+    (3, Job { ..running_job, status: :waiting(now + 40s), attempts_left: 2 }, may_retry),
+    (1, Job { ..running_job, status: :parked(:too_many_failures), attempts_left: 0 }, may_retry),
+    (
+      3,
+      Job { ..running_job, status: :parked(:permanent_failure), attempts_left: 2 },
+      outcome == :permanent_failure,
+    ),
+  ] {
+    was = Job { ..running_job, attempts_left }
+    expect broken_by(state_with(was), "wes", now, state => {
+      move_job(edit state, was, job)
+      state.history.insert(("a", 1), Attempt { ..ended_attempt, outcome, ended_at: now })
+    }) == if is_right { "" } else { history_rule }
+  }
+}
+
+const lease_rule = "a lease lasts until its worker reports or its time is up"
+
+test "a lease begins now, for the worker that asked" {
+  for false_lease in [
+    Lease { ..lease, worker: "wanda" },
+    Lease { ..lease, started_at: start + 1ms },
+    Lease { ..lease, ends_at: start },
+  ] {
+    expect broken_by_step(waiting_job, Job { ..running_job, status: :running(false_lease) })
+      == lease_rule
+  }
+}
+
+test "only its worker reports on a lease, and only in time" {
+  expect broken_by_row(ended_attempt, each("wanda", "")) == lease_rule
+  now = lease.ends_at - each(0ms, 1ms)
+  expect broken_by_row(Attempt { ..ended_attempt, ended_at: now }, "wes", now)
+    == if now < lease.ends_at { "" } else { lease_rule }
+}
+
+test "a lease isn't taken back before its time" {
+  now = lease.ends_at - each(0ms, 1ms)
+  expired = Attempt { ..ended_attempt, outcome: :lease_expired, ended_at: now }
+  retried = Job { ..running_job, status: :waiting(now + 40s), attempts_left: 2 }
+  expect broken_by(state_with(running_job), each("", "wes"), now, state => {
+    move_job(edit state, running_job, retried)
+    state.history.insert(("a", 1), expired)
+  }) == if now < lease.ends_at { lease_rule } else { "" }
 }
 
 const paused = Circuit { mode: :paused(start), pauses: 1 }
