@@ -139,6 +139,43 @@ pub State is saved_state.Stored {
     kept_pauses = tx.keeps_rule("every pause is counted", pauses_counted)
     proved require kept_pauses
 
+    attempts_exact = jobs.all_changes(before.jobs, (_, old_job, new_job) => {
+      job = new_job else return true
+      was = old_job else return job.attempts_left == job.max_attempts
+      job.attempts_left == match (was.stage(), job.stage()) {
+        (:running, :waiting | :parked) if before.has_run_outside_pauses(was) =>
+          was.attempts_left - 1
+        (:parked, :waiting) => job.max_attempts
+        else => was.attempts_left
+      }
+    })
+
+    kept_attempts_exact = tx.keeps_rule(
+      "a failure costs one attempt, and only a revival gives any back",
+      attempts_exact,
+    )
+    proved require kept_attempts_exact
+
+    // That a job with none left is parked is in the type Job.
+    parked_when_spent = jobs.all_changes(before.jobs, (_, _, new_job) => {
+      job = new_job else return true
+      job.status != :parked(:too_many_failures) or job.attempts_left == 0
+    })
+
+    kept_parked_when_spent =
+      tx.keeps_rule("a job with attempts left hasn't failed too often", parked_when_spent)
+    proved require kept_parked_when_spent
+
+    delays_grow = jobs.all_changes(before.jobs, (_, old_job, new_job) => {
+      was = old_job else return true
+      some(:waiting(ready_at)) = new_job?.status else return true
+      if was.stage() != :running { return true }
+      ready_at == tx.now + promised_delay(was.max_attempts - was.attempts_left)
+    })
+
+    kept_delays = tx.keeps_rule("a job that keeps failing waits longer each time", delays_grow)
+    proved require kept_delays
+
     is_recorded = jobs.all_changes(before.jobs, (id, old_job, new_job) => {
       was = old_job else return true
       if was.stage() != :running or new_job?.stage() == :running { return true }
@@ -206,6 +243,21 @@ fn is_one_step(was: Job, job: Job, now: Moment) -> Bool {
       job.attempts == was.attempts
     else => job == was
   }
+}
+
+// These are README.md's delays. They're written out, so that the rule doesn't share a slip with the
+// code that works them out.
+table promised_delay(attempts_used: Int) -> Duration {
+  0    => 10s
+  1    => 20s
+  2    => 40s
+  3    => 80s
+  4    => 160s
+  5    => 320s
+  6    => 640s
+  7    => 1280s
+  8    => 2560s
+  else => 1h
 }
 
 table can_lead_to(outcome: Outcome, status: Status) -> Bool {

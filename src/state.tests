@@ -22,6 +22,7 @@ const new_job = Job { ..waiting_job, attempts_left: 5 }
 const lease = Lease { worker: "wes", started_at: start, ends_at: start + 5m, permit: :ordinary(0) }
 const running_job = Job { ..waiting_job, status: :running(lease), attempts: 1 }
 const done_job = Job { ..running_job, status: :done }
+const charged_job = Job { ..running_job, status: :waiting(start + 40s), attempts_left: 2 }
 
 const ended_attempt = Attempt {
   lease,
@@ -268,10 +269,46 @@ test "a paused kind hands out only trials" {
 
 test "a pause costs no job an attempt" {
   rule = "a pause costs no job an attempt"
-  charged = Job { ..waiting_job, attempts: 1, attempts_left: 2 }
-  expect broken_by_step(running_job, charged) == ""
-  expect broken_by_step(running_job, charged, each(paused, on_trial, reopened)) == rule
+  expect broken_by_step(running_job, charged_job) == ""
+  expect broken_by_step(running_job, charged_job, each(paused, on_trial, reopened)) == rule
   expect broken_by_step(waiting_job, Job { ..running_job, attempts_left: 2 }) == rule
+}
+
+const attempts_rule = "a failure costs one attempt, and only a revival gives any back"
+
+test "a failure outside a pause costs exactly one attempt, and a success costs none" {
+  for attempts_left in [1, 3, 4] {
+    expect broken_by_step(running_job, Job { ..charged_job, attempts_left }) == attempts_rule
+  }
+
+  expect broken_by_step(running_job, Job { ..done_job, attempts_left: 2 }) == attempts_rule
+}
+
+test "a new or a revived job has all of its attempts, and no other job gains any" {
+  expect broken_by_new(Job { ..new_job, attempts_left: 4 }) == attempts_rule
+  expect broken_by_step(waiting_job, Job { ..running_job, attempts_left: 4 }) == attempts_rule
+  expect broken_by_step(running_job, Job { ..charged_job, attempts_left: 4 }, paused)
+    == attempts_rule
+
+  parked_job = Job { ..running_job, status: :parked(:permanent_failure) }
+  expect broken_by_step(parked_job, Job { ..new_job, attempts: 1 }) == ""
+  expect broken_by_step(parked_job, Job { ..waiting_job, attempts: 1 }) == attempts_rule
+}
+
+test "a job with attempts left hasn't failed too often" {
+  rule = "a job with attempts left hasn't failed too often"
+  given_up = Job { ..running_job, status: :parked(:too_many_failures) }
+  expect broken_by_step(running_job, given_up, each(paused, reopened)) == rule
+  expect broken_by_step(running_job, Job { ..given_up, attempts_left: 2 }) == rule
+}
+
+test "a job that keeps failing waits longer each time" {
+  retried = Job {
+    ..charged_job,
+    status: :waiting(start + each(0s, 20s, 40s - 1ms, 40s + 1ms, 80s)),
+  }
+
+  expect broken_by_step(running_job, retried) == "a job that keeps failing waits longer each time"
 }
 
 test "every pause is counted" {
