@@ -103,6 +103,7 @@ fn end_attempt(edit state: State, id: Str, outcome: Outcome, message: Text?, now
   was = state.jobs.get(id) else panic("a job that's running is there")
   :running(lease) = was.status else panic("only a running job's attempt is ended")
   var kind = kind_of(state, was)
+  if was.is_trial() and kind.circuit.mode != :on_trial(id) { panic("a kind names its trial job") }
   is_excused = kind.circuit.excuses(lease.permit)
   job = was.after_attempt(outcome, is_excused, now)
   kind.circuit.end_attempt(lease.permit, has_failed: outcome != :success, now: now)

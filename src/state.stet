@@ -139,6 +139,34 @@ pub State is saved_state.Stored {
     kept_pauses = tx.keeps_rule("every pause is counted", pauses_counted)
     proved require kept_pauses
 
+    reopened_by_trial = kinds.all_changes(before.kinds, (name, old_kind, _) => {
+      if not before.is_paused(name) or after.is_paused(name) { return true }
+      some(:on_trial(id)) = old_kind?.circuit.mode else return false
+      before.is_trial_of(name, id) and jobs.get(id)?.status == :done
+    })
+
+    kept_reopened = tx.keeps_rule("only a successful trial reopens a kind", reopened_by_trial)
+    proved require kept_reopened
+
+    trials_in_turn = kinds.all_changes(before.kinds, (name, old_kind, new_kind) => {
+      kind = new_kind else return true
+      was = old_kind?.circuit.mode else :active([])
+      match (was, kind.circuit.mode) {
+        (_, :active(_)) => true
+        (:active(_), :paused(trial_at)) => trial_at == tx.now + 30s
+        (:paused(trial_at), :on_trial(id)) => trial_at <= tx.now and after.is_trial_of(name, id)
+        (:on_trial(id), :paused(trial_at)) =>
+          trial_at == tx.now + 30s and jobs.get(id)?.status is some(:waiting(_) | :parked(_))
+        else => kind.circuit.mode == was
+      }
+    })
+
+    kept_trials_in_turn = tx.keeps_rule(
+      "a trial falls due 30 seconds after the pause or the last failed trial",
+      trials_in_turn,
+    )
+    proved require kept_trials_in_turn
+
     attempts_exact = jobs.all_changes(before.jobs, (_, old_job, new_job) => {
       job = new_job else return true
       was = old_job else return job.attempts_left == job.max_attempts
@@ -269,6 +297,10 @@ table can_lead_to(outcome: Outcome, status: Status) -> Bool {
 
 fn State.is_paused(self, kind_name: Str) -> Bool {
   @kinds.get(kind_name) is some(kind) and kind.circuit.mode is not :active(_)
+}
+
+fn State.is_trial_of(self, kind_name: Str, id: Str) -> Bool {
+  @jobs.get(id) is some(job) and job.kind == kind_name and job.is_trial()
 }
 
 // Returns whether the job is running, and its kind hasn't been paused at any time since it started.

@@ -1,7 +1,7 @@
 // These tests break each rule in `State.rules` on purpose. The routes never do, so nothing else
 // would notice if a rule were weakened or removed.
 
-import ./circuit { Circuit }
+import ./circuit { Circuit, Mode }
 import ./job { Lease }
 import ./kind { Counts }
 
@@ -254,8 +254,10 @@ const paused = Circuit { mode: :paused(start), pauses: 1 }
 const on_trial = Circuit { mode: :on_trial("b"), pauses: 1 }
 const reopened = Circuit { mode: :active([]), pauses: 1 }
 
+const trial_lease = Lease { ..lease, permit: :trial }
+const trial_job = Job { ..running_job, status: :running(trial_lease) }
+
 test "a kind has at most one trial out" {
-  trial_job = Job { ..running_job, status: :running(Lease { ..lease, permit: :trial }) }
   expect broken_by_step(waiting_job, trial_job, on_trial) == "a kind has at most one trial out"
   expect broken_by(state_with(trial_job, on_trial), state => {
     _ = state.kinds.update("mail", kind => { kind.circuit = paused })
@@ -315,4 +317,67 @@ test "every pause is counted" {
   expect broken_by(state_with(waiting_job), state => {
     _ = state.kinds.update("mail", kind => { kind.circuit = Circuit { ..paused, pauses: 0 } })
   }) == "every pause is counted"
+}
+
+fn set_mode(edit state: State, mode: Mode) {
+  _ = state.kinds.update("mail", kind => { kind.circuit.mode = mode })
+}
+
+// Returns the rule that's broken if the trial "a" ends this way, and leaves its kind in `mode`.
+fn broken_by_trial(outcome: Outcome, mode: Mode, named_trial: Str = "a") -> Text {
+  status: Status = match outcome {
+    :success => :done
+    :permanent_failure => :parked(:permanent_failure)
+    else => :waiting(start + 40s)
+  }
+
+  attempt = Attempt { ..ended_attempt, lease: trial_lease, outcome, is_excused: true }
+  broken_by(state_with(trial_job, Circuit { ..on_trial, mode: :on_trial(named_trial) }), state => {
+    move_job(edit state, trial_job, Job { ..trial_job, status })
+    state.history.insert(("a", 1), attempt)
+    set_mode(edit state, mode)
+  })
+}
+
+test "only a successful trial reopens a kind" {
+  rule = "only a successful trial reopens a kind"
+  expect broken_by_trial(:success, :active([])) == ""
+  expect broken_by_trial(:temporary_failure, :active([])) == rule
+  expect broken_by_trial(:permanent_failure, :active([])) == rule
+  expect broken_by_trial(:success, :active([]), named_trial: "b") == rule
+  expect broken_by(state_with(done_job, paused), state => set_mode(edit state, :active([]))) == rule
+}
+
+const turn_rule = "a trial falls due 30 seconds after the pause or the last failed trial"
+
+test "a trial is set for 30 seconds later, and can't be moved" {
+  delay = each(30s - 1ms, 30s, 30s + 1ms)
+  expected = if delay == 30s { "" } else { turn_rule }
+  expect broken_by_trial(:temporary_failure, :paused(start + delay)) == expected
+  expect broken_by(state_with(waiting_job), state => {
+    _ = state.kinds.update("mail", kind => {
+      kind.circuit = Circuit { ..paused, mode: :paused(start + delay) }
+    })
+  }) == expected
+
+  expect broken_by(
+    state_with(waiting_job, paused),
+    state => set_mode(edit state, :paused(start + delay)),
+  ) == turn_rule
+}
+
+test "a successful trial can't leave its kind paused" {
+  expect broken_by_trial(:success, :paused(start + 30s)) == turn_rule
+}
+
+test "a trial goes out only when it's due, and its kind names it" {
+  (trial_at, named_trial) = (start + each(0ms, 1ms), each("a", "b"))
+  before = state_with(waiting_job, Circuit { ..paused, mode: :paused(trial_at) })
+  expect broken_by(before, state => {
+    move_job(edit state, waiting_job, trial_job)
+    set_mode(edit state, :on_trial(named_trial))
+  }) == if trial_at == start and named_trial == "a" { "" } else { turn_rule }
+
+  expect broken_by(state_with(trial_job, on_trial), state => set_mode(edit state, :on_trial("c")))
+    == turn_rule
 }
