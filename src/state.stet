@@ -3,6 +3,7 @@ import server/saved_state { Tx }
 import server/store
 import ./job { Attempt, Job, Outcome, Stage, Status }
 import ./kind { Kind }
+import ./soundness { is_sound }
 
 // Jobs are kept for good, so whatever grows with them is on disk.
 pub type State {
@@ -249,6 +250,11 @@ pub State is saved_state.Stored {
       leases_granted and leases_honored,
     )
     proved require kept_leases
+
+    // Only the tests that break a rule on purpose skip this, since package.stet lets no route.
+    if not tx.skips_proof {
+      proved require if is_sound(before) { is_sound(after) }
+    }
   }
 }
 
