@@ -17,6 +17,18 @@ pub data NewJob is Json {
 }
 
 pub fn submit(edit state: State, id: Str, new: NewJob, producer: Str, now: Moment) -> Job {
+  claim succeeds
+    == ((old state).kinds.row(new.kind) is not none or (old state).kinds.count_in(:all) < 10_000)
+  claim if succeeds {
+    state.jobs.row(id) == result
+      and result.kind == new.kind
+      and result.priority == new.priority
+      and result.max_attempts == new.max_attempts
+      and result.status == :waiting(now)
+      and state.payloads.row(id) is some(payload)
+      and payload == new.payload.text()
+  }
+
   if not state.kinds.has(new.kind) and state.kinds.size() >= max_kinds {
     fail error.conflict("There are already {max_kinds} kinds of job.", code: "too_many_kinds")
   }
@@ -48,6 +60,9 @@ pub fn payload_of(state: State, id: Str) -> RawJson {
 
 // Starts an attempt at a job that `picking.next_job` chose.
 pub fn start(edit state: State, id: Str, worker: Str, now: Moment, lease_time: Duration) -> Job {
+  claim state.jobs.row(id) == result
+  claim result.status is :running(lease) and lease.ends_at == now + lease_time
+
   var job = state.jobs.get(id) else panic("the job has just been picked")
   var kind = kind_of(state, job)
   permit = kind.circuit.begin_attempt(id, now)
@@ -69,6 +84,23 @@ pub data Report { worker: Text, attempt: Int, outcome: Outcome, message: Text? =
 
 // A worker may send the same outcome again, as when the reply was lost, and that changes nothing.
 pub fn report(edit state: State, id: Str, sent: Report, now: Moment) -> Job {
+  spec is_from_holder = (old state).jobs.row(id) is some(was)
+    and was.attempts == sent.attempt
+    and was.status is :running(held)
+    and held.worker == sent.worker
+    and now < held.ends_at
+
+  // A report that comes in time is taken, and what's recorded is what the worker said.
+  claim if is_from_holder { succeeds }
+  claim if succeeds {
+    state.history.row((id, sent.attempt)) is some(recorded)
+      and recorded.outcome == sent.outcome
+      and recorded.lease.worker == sent.worker
+      and (recorded.message == sent.message or not is_from_holder)
+  }
+
+  claim if not is_from_holder { identical(state, old state) }
+
   job = error.found(state.jobs.get(id))
   if job.status is :running(lease) and sent.attempt == job.attempts {
     if lease.worker != sent.worker { fail error.forbidden() }
@@ -122,6 +154,9 @@ fn end_attempt(edit state: State, id: Str, outcome: Outcome, message: Text?, now
 }
 
 pub fn revive(edit state: State, id: Str, now: Moment) -> Job {
+  claim succeeds == ((old state).jobs.row(id)?.status is some(:parked(_)))
+  claim if succeeds { state.jobs.row(id)?.status == :waiting(now) }
+
   was = error.found(state.jobs.get(id))
   if was.status is not :parked(_) {
     fail error.conflict("Only a parked job can be revived.", code: "not_parked")
