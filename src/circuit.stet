@@ -49,6 +49,21 @@ pub fn Circuit.end_attempt(edit self, permit: Permit, has_failed: Bool, now: Mom
   claim if old @mode is :active(_) and not has_failed { @mode is :active(_) }
   claim if @mode != old @mode and @mode is not :active(_) { @mode == :paused(now + 30s) }
 
+  // An attempt that overlapped no pause is judged with those before it, by README.md's numbers.
+  claim if old @mode is :active(earlier) and permit == :ordinary(old @pauses) {
+    others = earlier.last_items(19).filter(sample => now - sample.ended_at < 1h)
+    failures = others.count(sample => sample.has_failed) + 1
+    if has_failed and others.size >= 9 and failures > others.size + 1 - failures {
+      @mode is :paused(_)
+    } else {
+      @mode is :active(kept) and kept == others + [Sample { ended_at: now, has_failed }]
+    }
+  }
+
+  // Failures from before a pause, or during it, can never start the next one.
+  claim if permit == :trial and not has_failed { @mode == :active([]) }
+  claim if permit is :ordinary(pauses_then) and pauses_then != old @pauses { self == old self }
+
   if permit == :trial {
     if @mode is not :on_trial(_) {
       panic("a kind is on trial for as long as its trial job runs")

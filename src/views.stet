@@ -104,6 +104,12 @@ pub fn of_kind(name: Str, kind: Kind) -> KindView {
 pub data Totals is Json { submitted: Int = 0, counts: Counts = Counts {} }
 
 pub fn totals_of(kinds: [Kind]) -> Totals {
+  claim result.submitted == kinds.sum(kind => kind.submitted)
+  claim result.counts.waiting == kinds.sum(kind => kind.counts.waiting)
+  claim result.counts.running == kinds.sum(kind => kind.counts.running)
+  claim result.counts.done == kinds.sum(kind => kind.counts.done)
+  claim result.counts.parked == kinds.sum(kind => kind.counts.parked)
+
   var totals = Totals {}
   for kind in kinds {
     totals.submitted += kind.submitted
