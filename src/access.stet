@@ -7,7 +7,7 @@ import server/http { SignedIn }
 import server/verbs
 import ./job { Job }
 
-type Role = producer | worker | operator
+pub type Role = producer | worker | operator
 
 pub type Tokens { producers: config.Tokens, workers: config.Tokens, operators: config.Tokens }
 
@@ -76,7 +76,7 @@ pub Operator is verbs.Caller<Text> {
 }
 
 // An operator, or a producer who is asking about a job of their own.
-pub check Reader { caller: SignedIn<Text> }
+pub check Reader { pub caller: SignedIn<Text> }
 
 pub Reader is verbs.Caller<Text> {
   checks = ["producer or operator"]

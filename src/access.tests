@@ -1,5 +1,6 @@
-// Who may call each route. A route that's added fails this test until it's listed here.
-import server/scenarios { anonymous, served_routes }
+// Who may call each route, and what a producer can learn of other producers' jobs.
+import server/scenarios { anonymous, checkpoint, served_routes, wait }
+import server/two_worlds
 import ./clients { claim_job, client, submit, token_settings }
 import ./main
 
@@ -7,6 +8,7 @@ with scenarios
 
 fn with_server(scene: fn()) { scenarios.run(main.main, settings: token_settings, scene) }
 
+// A route that's added fails the test until it's listed here.
 // shop is a producer, wes is a worker and olga is an operator. The status is what those who are
 // allowed get, for a request about a running job that has no body and no query.
 const allowed: List<(Text, List<Text>, Int)> = [
@@ -43,5 +45,32 @@ test "each route refuses all but its own roles" {
           == if names.has(name) { status } else { 403 }
       }
     }
+  })
+}
+
+test "a producer can't tell that another has a job" {
+  two_worlds.run(with_server, worlds => {
+    _ = client("blog").post("/jobs", `{"kind":"mail","payload":"newsletter"}`)
+    _ = worlds.secretly(
+      owner: client("shop"),
+      outsiders: [client("blog"), anonymous()],
+      () => client("shop").post("/jobs", `{"kind":"mail","payload":"receipt"}`),
+    )
+  })
+}
+
+test "a payload, a failure's message and a token are never logged" {
+  with_server(() => {
+    since = checkpoint()
+    id = client("shop").post("/jobs", `{"kind":"mail","payload":"ann@example.com"}`).text_at("id")
+    expect client("shop").post("/jobs", `{"kind":"","payload":"ann@example.com"}`).status() == 400
+    _ = claim_job(["mail"])
+    failure = `{"outcome":"permanent_failure","message":"no mailbox for ann@example.com"}`
+    for worker in ["wanda", "wes"] { _ = client(worker).put("/jobs/{id}/attempts/1", failure) }
+
+    wait(10s)
+    expect since.places_reached("wanda") == [:log]
+    expect since.places_reached("ann@example.com").is_empty()
+    expect since.places_reached("0123456789abcdef").is_empty()
   })
 }

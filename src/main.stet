@@ -10,6 +10,7 @@ import server/jobs
 import server/saved_state { Tx }
 import server/saved_state_disk
 import ./access
+import ./privacy
 import ./queue
 import ./routes
 import ./state { State, database }

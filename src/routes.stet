@@ -7,7 +7,7 @@ import ./access { Operator, Producer, Reader, Worker }
 import ./job { KindName, Outcome, Stage }
 import ./picking
 import ./queue { NewJob, Report }
-import ./state { database }
+import ./state { State, database }
 import ./views { AttemptView, JobView, KindView, Page, Totals }
 
 pub fn add_routes(edit router: http.Router<Text>) {
@@ -32,11 +32,13 @@ fn submit(producer: Producer, request: Request, new: NewJob) -> Response {
 }
 
 fn show_job(reader: Reader, request: Request, id: Str) -> JobView {
-  database.read(request, state => {
-    job = error.found(state.jobs.get(id))
-    if not reader.may_see(job) { fail error.not_found() }
-    JobView { ..views.of_job(id, job), payload: queue.payload_of(state, id) }
-  })
+  database.read(request, state => job_for(state, reader, id))
+}
+
+pub fn job_for(state: State, reader: Reader, id: Str) -> JobView {
+  job = state.jobs.get(id) else fail error.not_found()
+  if not reader.may_see(job) { fail error.not_found() }
+  JobView { ..views.of_job(id, job), payload: queue.payload_of(state, id) }
 }
 
 type KindNames = List<KindName> where 1 <= it.size <= 100
