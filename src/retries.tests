@@ -190,3 +190,17 @@ test "operators find parked jobs, of one kind or of all" {
     expect client("shop").get("/jobs?state=parked").status() == 403
   })
 }
+
+test "a clock that's set back doesn't end a lease before its date" {
+  with_server(() => {
+    id = submit("mail")
+    _ = claim_job(["mail"], lease_seconds: 5)
+    step_back = each(30s, 1h)
+    move_clock(-step_back)
+    wait(10s)
+    expect show(id).text_at("state") == "running"
+    move_clock(step_back)
+    wait(3s)
+    expect history(id).text_at("items.0.outcome") == "lease_expired"
+  })
+}

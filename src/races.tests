@@ -1,0 +1,68 @@
+// Scenes in which several callers act on one job at the same time, in many orders.
+import tasks
+import time
+import server/scenarios { checkpoint, move_clock, wait }
+import ./clients {
+  claim_job, client, history, is_paused, pause, report, revive, show, submit, token_settings,
+}
+import ./main
+
+with scenarios
+
+fn with_server(scene: fn()) { scenarios.run(main.main, settings: token_settings, scene) }
+
+test "of two reports that disagree, one is taken and the other is refused" {
+  with_server(() => {
+    id = submit("mail")
+    claimed = claim_job(["mail"])
+    outcomes = ["success", "permanent_failure"]
+    statuses =
+      simulate(only: [], () => tasks.map_index(2, at => report(claimed, outcomes[at]).status()))
+    expect statuses.sorted() == [200, 409] and history(id).int_at("items.size") == 1
+    expect (history(id).text_at("items.0.outcome"), show(id).text_at("state"))
+      == if statuses[0] == 200 { ("success", "done") } else { ("permanent_failure", "parked") }
+  })
+}
+
+test "when a trial's report meets the end of its lease, the kind reopens only if it's taken" {
+  with_server(() => {
+    pause("mail")
+    id = submit("mail")
+    move_clock(30s)
+    trial = claim_job(["mail"], lease_seconds: 1)
+    ends_at = time.parse(trial.text_at("lease.ends_at")) else panic("a lease ends at a time")
+    wait(Duration.from_ms(ends_at.ms() - checkpoint().at) - each(0ms, 5ms, 10ms, 50ms))
+    status = simulate(only: [], () => report(trial, "success").status())
+    wait(3s)
+
+    expect history(id).int_at("items.size") == 1 and show(id).int_at("attempts_left") == 5
+    if status == 200 {
+      expect history(id).text_at("items.0.outcome") == "success" and not is_paused("mail")
+    } else {
+      expect status == 409 and history(id).text_at("items.0.outcome") == "lease_expired"
+      expect is_paused("mail")
+    }
+  })
+}
+
+test "when two operators revive a job, it's put in line once" {
+  with_server(() => {
+    id = submit("mail")
+    _ = report(claim_job(["mail"]), "permanent_failure")
+    statuses = simulate(only: [], () => tasks.map_index(2, _ => revive(id).status()))
+    expect statuses.sorted() == [200, 409]
+    expect client("olga").get("/totals").json_at("counts")
+      == `{"waiting":1,"running":0,"done":0,"parked":0}`
+  })
+}
+
+test "a claim and its own repeat get the same job" {
+  with_server(() => {
+    ids = [submit("mail"), submit("mail")]
+    wes = client("wes").with_header("idempotency-key", "claim-1")
+    replies =
+      simulate(only: [], () => tasks.map_index(2, _ => wes.post("/claims", `{"kinds":["mail"]}`)))
+    expect replies[0].text_at("id") == ids[0] and replies[1].body == replies[0].body
+    expect show(ids[1]).text_at("state") == "waiting"
+  })
+}
