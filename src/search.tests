@@ -1,0 +1,29 @@
+// Sends generated requests, with restarts and jumps of the clock. None may panic, get a 500 or
+// break one of the store's rules.
+import server/access_test { Customer }
+import server/request_search
+import server/scenarios { move_clock }
+import ./clients { claim_job, client, pause, report, revive, submit, token_settings }
+import ./main
+
+with scenarios
+
+fn with_server(scene: fn()) { scenarios.run(main.main, settings: token_settings, scene) }
+
+// Chance would seldom pause a kind, so this leaves one with parked jobs, a waiting job and a trial.
+fn set_up(kind: Str) -> Customer {
+  pause(kind)
+  revived = submit(kind)
+  for _ in 0..2 { _ = submit(kind, max_attempts: 1) }
+  move_clock(30s)
+  _ = report(claim_job([kind]), "permanent_failure")
+  _ = revive(revived)
+  move_clock(30s)
+  _ = claim_job([kind])
+  Customer { people: ["olga", "wes", "wanda", "shop"].map(name => client(name)) }
+}
+
+test "no request breaks a rule" (seed: request_search.Seed) {
+  set_time_limit(5m)
+  request_search.run(with_server, seed, set_up)
+}
