@@ -1,5 +1,5 @@
 // Each of these runs many times, with a different crash, power failure or disk fault in `simulate`.
-import server/scenarios { checkpoint, move_clock, wait }
+import server/scenarios { checkpoint, move_clock, set_disk_fault, wait }
 import ./clients {
   claim_job, client, history, is_paused, pause, report, show, submit, token_settings,
 }
@@ -60,5 +60,18 @@ test "whatever fails, a claim that's retried gets the one trial" {
 
     expect trial.text_at("id") == ids[0] and claim_job(["mail"]).status() == 204
     expect report(trial, "success").status() == 200 and not is_paused("mail")
+  })
+}
+
+// This fault fails every write, so even the store's reserve, which a report may use, is no help.
+test "a report that a full disk refuses changes nothing, and is taken once there's room" {
+  with_server(() => {
+    id = submit("mail")
+    claimed = claim_job(["mail"])
+    set_disk_fault(:full)
+    expect report(claimed, "success").status() == 507 and show(id).text_at("state") == "running"
+    set_disk_fault(:ok)
+    wait(10s)
+    expect report(claimed, "success").text_at("state") == "done"
   })
 }

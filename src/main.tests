@@ -20,6 +20,15 @@ test "a submission that's repeated with its key makes one job, even across a cra
   })
 }
 
+test "a submission's key is remembered for a day" {
+  with_server(() => {
+    shop = client("shop").with_header("idempotency-key", "order-17")
+    first = shop.post("/jobs", mail_job)
+    wait(24h - 1m, jumps: 10)
+    expect shop.post("/jobs", mail_job).body == first.body
+  })
+}
+
 test "only a producer may submit" {
   with_server(() => {
     expect anonymous().post("/jobs", mail_job).status() == 401
@@ -35,6 +44,7 @@ test "a submission that's out of range is refused" {
       `"kind":""`,
       `"kind":"a/b"`,
       `"kind":".."`,
+      `"kind":"1st"`,
       "\"kind\":\"{"k".repeat(101)}\"",
       `"kind":"mail","priority":-1`,
       `"kind":"mail","priority":101`,
@@ -110,6 +120,7 @@ test "only a worker may claim, and has to name a kind and a sensible lease" {
     expect claim_job(["mail"], worker: "shop").status() == 403
     expect claim_job(["mail"], worker: "olga").status() == 403
     expect claim_job([]).status() == 400
+    expect claim_job(List.filled(101, "video")).status() == 400
     expect claim_job(["mail"], 0).status() == 400 and claim_job(["mail"], 86_401).status() == 400
     expect claim_job(["mail"], 86_400).status() == 200
   })

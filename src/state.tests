@@ -154,6 +154,11 @@ test "a job starts only when it's ready, and only once" {
   expect broken_by_step(running_job, stolen) == step_rule
 }
 
+test "a job's attempts are numbered from 1, with no gaps" {
+  expect broken_by_new(Job { ..new_job, attempts: 1 }) == step_rule
+  expect broken_by_step(running_job, Job { ..done_job, attempts: each(0, 2) }) == step_rule
+}
+
 test "a job that's done never runs again, and one that never ran isn't done" {
   expect broken_by_step(running_job, done_job) == ""
   expect broken_by_step(done_job, Job { ..running_job, attempts: 2 }) == step_rule
@@ -269,6 +274,10 @@ test "a paused kind hands out only trials" {
     == "a paused kind hands out only trials"
 }
 
+test "an attempt can't pass for one that began before a pause" {
+  expect broken_by_step(waiting_job, running_job, reopened) == "a paused kind hands out only trials"
+}
+
 test "a pause costs no job an attempt" {
   rule = "a pause costs no job an attempt"
   expect broken_by_step(running_job, charged_job) == ""
@@ -317,6 +326,10 @@ test "every pause is counted" {
   expect broken_by(state_with(waiting_job), state => {
     _ = state.kinds.update("mail", kind => { kind.circuit = Circuit { ..paused, pauses: 0 } })
   }) == "every pause is counted"
+
+  var with_idle_kind = State {}
+  with_idle_kind.kinds.insert("mail", Kind { circuit: reopened })
+  expect broken_by(with_idle_kind, state => state.kinds.remove("mail")) == "every pause is counted"
 }
 
 fn set_mode(edit state: State, mode: Mode) {
