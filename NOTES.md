@@ -11,6 +11,9 @@ SPEC.md is silent on these, so each has an answer for now.
   at one trial every 30 seconds until a good job's turn comes.
 - **When has a kind recovered?** At its first successful trial. Asking for several in a row would let
   a few hopeless jobs keep a quiet kind paused for good.
+- **What does a claim get if it's sent again after its lease has ended?** 409 `lease_ended`, and not
+  its first reply, since the job may be another worker's by then, even as the kind's one trial. The
+  price is that a worker has to take that 409 as "poll again with a new key".
 - **How long are finished jobs kept?** For good, with their payloads and histories, on disk.
 
 ## Rules that must always hold
@@ -19,7 +22,13 @@ SPEC.md is silent on these, so each has an answer for now.
 3. Every submitted job is counted as exactly one of waiting, running, done or parked. None is lost.
 4. A job is with one worker at a time, and a job that's done never runs again.
 5. A job that keeps failing waits longer each time, and is parked when its attempts are used up.
-6. Every attempt that has ended is in its job's history, and is never rewritten.
+6. Every attempt that has ended is in its job's history, and is never rewritten. The history has
+   nothing else, and each row says what really became of its attempt.
+7. Only a successful trial reopens a paused kind.
+8. A lease lasts until its worker reports or its time is up, and isn't handed out again after that.
+9. A job keeps its payload and the terms that it was submitted with. Only a revival gives it attempts
+   back, and it's never parked for too many failures while it has some left.
+10. A producer is never shown another producer's job, or told whether an id is in use.
 
 ## Other rules
 - Of ready jobs with the same priority, the one that has been ready longest goes first. A retried or
@@ -37,6 +46,12 @@ SPEC.md is silent on these, so each has an answer for now.
 - Any parked job can be revived, whatever parked it. Its delays start over, and its attempts' numbers
   go on from where they were.
 - A report that's sent again gets the job as it is now. One with another outcome gets 409.
+- A request that's sent again with its `Idempotency-Key` gets its first reply, which shows the job as
+  it was then. That includes a claim's 204. The one exception is a claim whose lease has ended.
+- An expired attempt's `ended_at`, and its job's delay, go by when the server took the job back. After
+  downtime, that's later than the lease's end.
+- Producers share the kinds and the counter that ids start with. So at the limit on kinds, one can
+  tell which kinds exist, and its own ids can show that others are submitting at the same moment.
 - A kind's name is 1 to 100 ASCII letters, digits or any of `_-.:`, and starts with a letter. A kind
   begins with its first job and is never removed. Past 10,000 kinds, a new one gets 409.
 - A payload is passed on as it was written, apart from the whitespace between its tokens. One that

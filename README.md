@@ -55,24 +55,64 @@ simply be sent again.
 - **Excused attempts.** A trial, or any attempt that overlaps a pause, costs its job no attempt.
 
 ## What's proved, and what's tested
-These are proved of every change that the server saves, taking the store's library on trust. They
-are also checked before each change is saved.
-- A job loses an attempt only while it's running, and only if its kind hasn't been paused since that
-  attempt began.
-- A paused kind starts only trials, and has at most one running. A trial whose lease has run out no
-  longer counts as running.
-- No job is removed, and each kind's stored counts match its jobs, with each job counted once. The
-  replies that show and add up those counts are only tested.
-- A job starts only when it's waiting and its delay is over, and one that's done never changes.
-- An attempt that ends has a row in the history, and no such row or payload is ever changed. What
-  the row says is only tested.
+The proofs take the store's library on trust, and "now" is the date on the machine's clock. They
+cover the calls that return, so they don't rule out a panic, which saves nothing and gets 500.
 
-These are proved of the functions that decide them. That they're given the right inputs is tested.
-- A failure that isn't excused uses up exactly one attempt. A temporary one parks the job just when
-  it has none left, and otherwise delays it as above.
-- A pause ends when a trial succeeds, and in no other way. A success never starts one.
+### Proved of every change
+No route or background task can break these (`State.rules` in src/state.stet). They are also checked
+before each change is saved.
+- **Jobs.** No job is removed. Each is saved with a payload, and neither that nor its kind, priority,
+  `max_attempts`, producer or time of submission ever changes. It starts only when it's waiting and
+  its delay is over, and one that's done never changes.
+- **Attempts.** A new or revived job has all of its attempts, and nothing else gives any back. A
+  failure costs exactly one if the kind hasn't been paused since the attempt began. Nothing else
+  costs any. A job is parked for `too_many_failures` only when it has none left.
+- **Delays.** A job that's to be retried waits exactly as long as is said above.
+- **Leases.** A lease goes to the caller who asked. It ends only by that worker's report before its
+  time is up, or as `lease_expired` once it is.
+- **Pauses.** A paused kind starts only trials, and has at most one running. A trial goes out no
+  sooner than 30 seconds after the pause or the last failed trial. The kind reopens when its trial
+  succeeds, and in no other way. A worker may still be busy with a trial whose lease has run out.
+- **Histories.** An attempt that ends adds one row, nothing else adds any, and none is ever changed.
+  The row has that attempt's lease, the time it was ended, an outcome that fits what became of the
+  job, and whether it overlapped a pause.
 
-The rest is only tested: when a kind is paused, which job goes next, that a job which can go out does,
-when leases end, who may do what, and that nothing is lost or doubled by a crash or a bad disk. The
-tests compare the queue with a plain model, run the server under simulated faults, and drive the
-built program with many workers at once.
+### Proved of the whole store
+These hold of an empty store, and every change keeps them (src/soundness.stet). Nothing checks them
+as the server runs, so they aren't proved of data that an earlier build saved.
+- Each kind's four stored counts are the numbers of its jobs in each state, and add up to `submitted`.
+- Every job has its payload and its kind. No kind has two trials, and one that's on trial names a
+  trial that is running.
+- A job's history has each of its ended attempts and no others. It has a success just when the job
+  is done, as its last row.
+
+### Proved of one function
+That the routes give these the right inputs, and send what they return, is only tested.
+- A submission is taken unless it would pass the limit on kinds. It's saved with the kind, priority,
+  `max_attempts` and payload that were sent, and is ready at once. Any parked job can be revived.
+- A report from a lease's worker that comes in time is taken, with its outcome and message. No other
+  report changes anything.
+- An attempt that overlapped no pause starts one just when the numbers above say so. A reopened kind
+  has a clean record, and attempts from before the pause don't count against it.
+- The totals are the sums of the kinds' counts.
+- What a producer gets from `GET /jobs/ID`, even a refusal, is the same whether or not another
+  producer's job exists (src/privacy.stet). That says nothing of timing, or of other routes.
+
+### Checked at run time
+The proofs lean on these checks, each of which panics if it fails: the job that was picked is ready
+and its kind may start it, a lease that fell due has ended, a trial that ends is the one that its
+kind names, and a job with no attempts left is parked.
+
+### Only tested
+- Which job goes next, that a job which can go out does, and that a lease which has run out is
+  taken back promptly. The tests compare the queue with a plain model, and run scenes on the server.
+- The fields of the replies, and the defaults and limits of the requests.
+- That a repeated submission or claim is done once, and that a repeated claim gets 409 after its
+  lease has ended.
+- Who may call each route, that a producer's other requests don't show another's job, and that
+  payloads, messages and tokens stay out of the log.
+- That nothing is lost or doubled by a crash, a bad disk or callers who race, and that no request
+  panics. The tests simulate faults, send generated requests, and drive the built program with many
+  workers at once.
+
+A report may use the store's reserve when the disk is nearly full. That is neither proved nor tested.
