@@ -47,7 +47,9 @@ pub proof fn no_kind_has_two_trials(state: State, id: Text, other_id: Text) {
 // A job's history has a row for each attempt that has ended, numbered from 1, and no others.
 spec fn histories_are_whole(state: State) -> Bool {
   (every id: Text {
-    if state.jobs.row(id) is some(job) { ended_attempts(job) >= 0 }
+    if state.jobs.row(id) is some(job) {
+      ended_attempts(job) >= if job.status == :done { 1 } else { 0 }
+    }
   })
     and (every key: (Text, Int) {
       (state.history.row(key) is not none)
