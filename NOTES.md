@@ -14,6 +14,9 @@ SPEC.md is silent on these, so each has an answer for now.
 - **What does a claim get if it's sent again after its lease has ended?** 409 `lease_ended`, and not
   its first reply, since the job may be another worker's by then, even as the kind's one trial. The
   price is that a worker has to take that 409 as "poll again with a new key".
+- **What becomes of a long report when the disk is full?** It gets 507, since the store's reserve
+  takes only small changes, and a stack trace is too much. Unless the worker sends a shorter one, the
+  lease runs out and the chore runs again. The server could cut the message short instead.
 - **How long are finished jobs kept?** For good, with their payloads and histories, on disk.
 
 ## Rules that must always hold

@@ -43,6 +43,10 @@ remembered for a day. Use a new key for each poll. A claim that's sent again get
 as long as that lasts, and 409 `lease_ended` once it has run out or been reported on. A report can
 simply be sent again.
 
+When the disk is full, submissions, claims and revivals get 507. Reports are still taken, for as long
+as the store's reserve lasts. But one whose `message` is over 500 bytes may get 507, so send it again
+with a shorter one.
+
 ## Retries and pauses
 - **Retries.** After a temporary failure a job waits 10 seconds, then twice as long each time, up to
   an hour. It's parked when its attempts are used up, or at once by a permanent failure.
@@ -114,5 +118,4 @@ kind names, and a job with no attempts left is parked.
 - That nothing is lost or doubled by a crash, a bad disk or callers who race, and that no request
   panics. The tests simulate faults, send generated requests, and drive the built program with many
   workers at once.
-
-A report may use the store's reserve when the disk is nearly full. That is neither proved nor tested.
+- What's taken and what's refused when the disk is full.

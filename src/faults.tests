@@ -1,5 +1,6 @@
 // Each of these runs many times, with a different crash, power failure or disk fault in `simulate`.
-import server/scenarios { checkpoint, move_clock, set_disk_fault, wait }
+import json
+import server/scenarios { checkpoint, main_host, move_clock, set_disk_fault, wait }
 import ./clients {
   claim_job, client, history, is_paused, pause, report, show, submit, token_settings,
 }
@@ -73,5 +74,41 @@ test "a report that a full disk refuses changes nothing, and is taken once there
     set_disk_fault(:ok)
     wait(10s)
     expect report(claimed, "success").text_at("state") == "done"
+  })
+}
+
+// Leaves no room but the store's reserve. The journal has some that it set aside earlier, so this
+// submits jobs until that's gone too.
+fn fill_disk() {
+  main_host().edit_disk(disk => { disk.free_bytes = 0 })
+  for size in [200_000, 2_000, 0] {
+    filler = json.object().put("kind", "filler").put("payload", "x".repeat(size)).finish()
+    expect List.filled_by(20, _ => client("shop").post("/jobs", filler).status()).last() == 507
+  }
+}
+
+test "with only the reserve left, a report is taken, and no more work goes out" {
+  with_server(() => {
+    ids = [submit("mail"), submit("mail")]
+    claimed = claim_job(["mail"])
+    fill_disk()
+    outcome = each("success", "temporary_failure", "permanent_failure")
+    expect report(claimed, outcome).status() == 200
+    expect history(ids[0]).text_at("items.0.outcome") == outcome
+    expect claim_job(["mail"]).status() == 507 and show(ids[1]).text_at("state") == "waiting"
+  })
+}
+
+test "a report that's too long for the reserve can be sent again with a shorter message" {
+  with_server(() => {
+    id = submit("mail")
+    _ = claim_job(["mail"])
+    fill_disk()
+    for (size, status) in [(2_000, 507), (500, 200)] {
+      body = json.object().put("outcome", "success").put("message", "x".repeat(size)).finish()
+      expect client("wes").put("/jobs/{id}/attempts/1", body).status() == status
+    }
+
+    expect history(id).text_at("items.0.message").size == 500
   })
 }
