@@ -112,3 +112,18 @@ test "a report that's too long for the reserve can be sent again with a shorter 
     expect history(id).text_at("items.0.message").size == 500
   })
 }
+
+test "with only the reserve left, a lease that runs out is taken back" {
+  with_server(() => {
+    is_trial = each(false, true)
+    if is_trial { pause("mail") }
+    id = submit("mail", max_attempts: 1)
+    move_clock(30s)
+    _ = claim_job(["mail"], lease_seconds: 20)
+    fill_disk()
+    wait(22s)
+    expect show(id).text_at("state") == if is_trial { "waiting" } else { "parked" }
+    expect history(id).text_at("items.0.outcome") == "lease_expired"
+    expect client("olga").get("/totals").int_at("counts.running") == 0
+  })
+}
