@@ -43,9 +43,9 @@ remembered for a day. Use a new key for each poll. A claim that's sent again get
 as long as that lasts, and 409 `lease_ended` once it has run out or been reported on. A report can
 simply be sent again.
 
-When the disk is full, submissions, claims and revivals get 507. Reports are still taken, for as long
-as the store's reserve lasts. But one whose `message` is over 500 bytes may get 507, so send it again
-with a shorter one.
+When the disk is full, submissions, claims and revivals get 507. Running jobs still end, by a
+report or by their lease running out, for as long as the store's reserve lasts. But a report whose
+`message` is over 500 bytes may get 507, so send it again with a shorter one.
 
 ## Retries and pauses
 - **Retries.** After a temporary failure a job waits 10 seconds, then twice as long each time, up to

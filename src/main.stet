@@ -24,6 +24,7 @@ fn add_routes(edit router: http.Router<Text>) {
 }
 
 fn expire_lease(edit state: State, edit tx: Tx, id: Str) {
+  tx.allow_when_full()  // This takes the place of the report, which would have been allowed too.
   queue.expire_lease(edit state, id, tx.now)
 }
 
