@@ -27,7 +27,7 @@ SPEC.md is silent on these, so each has an answer for now.
 5. A job that keeps failing waits longer each time, and is parked when its attempts are used up.
 6. Every attempt that has ended is in its job's history, and is never rewritten. The history has
    nothing else, and each row says what really became of its attempt.
-7. Only a successful trial reopens a paused kind.
+7. Only a failure pauses a kind, and only a successful trial reopens it.
 8. A lease lasts until its worker reports or its time is up, and isn't handed out again after that.
 9. A job keeps its payload and the terms that it was submitted with. Only a revival gives it attempts
    back, and it's never parked for too many failures while it has some left.

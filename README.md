@@ -74,9 +74,10 @@ before each change is saved.
 - **Delays.** A job that's to be retried waits exactly as long as is said above.
 - **Leases.** A lease goes to the caller who asked. It ends only by that worker's report before its
   time is up, or as `lease_expired` once it is.
-- **Pauses.** A paused kind starts only trials, and has at most one running. A trial goes out no
-  sooner than 30 seconds after the pause or the last failed trial. The kind reopens when its trial
-  succeeds, and in no other way. A worker may still be busy with a trial whose lease has run out.
+- **Pauses.** A kind is paused only as one of its attempts fails. It then starts only trials, and has
+  at most one running. A trial goes out no sooner than 30 seconds after the pause or the last failed
+  trial. The kind reopens when its trial succeeds, and in no other way. A worker may still be busy
+  with a trial whose lease has run out.
 - **Histories.** An attempt that ends adds one row, nothing else adds any, and none is ever changed.
   The row has that attempt's lease, the time it was ended, an outcome that fits what became of the
   job, and whether it overlapped a pause.

@@ -140,6 +140,17 @@ pub State is saved_state.Stored {
     kept_pauses = tx.keeps_rule("every pause is counted", pauses_counted)
     proved require kept_pauses
 
+    // The counts follow the jobs, so this means that an attempt has ended, and not in success.
+    paused_by_failure = kinds.all_changes(before.kinds, (name, old_kind, new_kind) => {
+      if before.is_paused(name) or not after.is_paused(name) { return true }
+      was = old_kind else return false
+      kind = new_kind else return false
+      kind.counts.running < was.counts.running and kind.counts.done == was.counts.done
+    })
+
+    kept_paused = tx.keeps_rule("only a failure pauses a kind", paused_by_failure)
+    proved require kept_paused
+
     reopened_by_trial = kinds.all_changes(before.kinds, (name, old_kind, _) => {
       if not before.is_paused(name) or after.is_paused(name) { return true }
       some(:on_trial(id)) = old_kind?.circuit.mode else return false

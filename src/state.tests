@@ -332,6 +332,33 @@ test "every pause is counted" {
   expect broken_by(with_idle_kind, state => state.kinds.remove("mail")) == "every pause is counted"
 }
 
+// Returns the rule that's broken if the running job's attempt ends this way, and pauses its kind.
+fn broken_by_pause(outcome: Outcome, job: Job, trial_at: Moment = start + 30s) -> Text {
+  broken_by(state_with(running_job), state => {
+    move_job(edit state, running_job, job)
+    state.history.insert(("a", 1), Attempt { ..ended_attempt, outcome })
+    set_paused(edit state, trial_at)
+  })
+}
+
+fn set_paused(edit state: State, trial_at: Moment) {
+  _ = state.kinds.update("mail", kind => {
+    kind.circuit = Circuit { ..paused, mode: :paused(trial_at) }
+  })
+}
+
+test "only a failure pauses a kind" {
+  rule = "only a failure pauses a kind"
+  parked_job = Job { ..charged_job, status: :parked(:permanent_failure) }
+  expect broken_by_pause(:temporary_failure, charged_job) == ""
+  expect broken_by_pause(:permanent_failure, parked_job) == ""
+  expect broken_by_pause(:success, done_job) == rule
+
+  before = state_with(each(waiting_job, running_job))
+  expect broken_by(before, state => set_paused(edit state, start + 30s)) == rule
+  expect broken_by(State {}, state => state.kinds.insert("mail", Kind { circuit: paused })) == rule
+}
+
 fn set_mode(edit state: State, mode: Mode) {
   _ = state.kinds.update("mail", kind => { kind.circuit.mode = mode })
 }
@@ -367,11 +394,7 @@ test "a trial is set for 30 seconds later, and can't be moved" {
   delay = each(30s - 1ms, 30s, 30s + 1ms)
   expected = if delay == 30s { "" } else { turn_rule }
   expect broken_by_trial(:temporary_failure, :paused(start + delay)) == expected
-  expect broken_by(state_with(waiting_job), state => {
-    _ = state.kinds.update("mail", kind => {
-      kind.circuit = Circuit { ..paused, mode: :paused(start + delay) }
-    })
-  }) == expected
+  expect broken_by_pause(:temporary_failure, charged_job, start + delay) == expected
 
   expect broken_by(
     state_with(waiting_job, paused),
