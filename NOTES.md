@@ -24,7 +24,8 @@ SPEC.md is silent on these, so each has an answer for now.
 2. A paused kind has at most one trial job out at a time, and hands out nothing else.
 3. Every submitted job is counted as exactly one of waiting, running, done or parked. None is lost.
 4. A job is with one worker at a time, and a job that's done never runs again.
-5. A job that keeps failing waits longer each time, and is parked when its attempts are used up.
+5. A job waits longer for each attempt that it has used up, to a limit of an hour, and is parked when
+   it has none left.
 6. Every attempt that has ended is in its job's history, and is never rewritten. The history has
    nothing else, and each row says what really became of its attempt.
 7. Only a failure pauses a kind, and only a successful trial reopens it.
@@ -39,8 +40,7 @@ SPEC.md is silent on these, so each has an answer for now.
 - Against a worker's other kinds, a trial has the priority of its kind's most urgent ready job, and
   joins the line when it falls due.
 - A trial's job has to be ready, so a trial can be later than 30 seconds if every job is delayed.
-- The failure that starts a pause isn't excused. An excused failure still delays its job, but doesn't
-  make later delays longer. An excused permanent failure still parks its job.
+- The failure that starts a pause isn't excused. An excused permanent failure still parks its job.
 - An attempt that began before a pause has no say in ending it, or in starting the next.
 - Leases can't be extended, and keep running while the server is down. A trial whose worker has died
   holds up its kind until its lease ends.

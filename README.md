@@ -56,11 +56,12 @@ report or by their lease running out, for as long as the store's reserve lasts. 
   Those are the last 20 that ended in the past hour, and there have to be at least 10.
 - **Trials.** After 30 seconds, the job that has been ready longest goes out alone, as a trial. If it
   succeeds, the kind reopens with a clean record. If not, the next trial is due 30 seconds later.
-- **Excused attempts.** A trial, or any attempt that overlaps a pause, costs its job no attempt.
+- **Excused attempts.** A trial, or any attempt that overlaps a pause, costs its job no attempt. If
+  it fails temporarily, the job still waits, but its later delays don't grow.
 
 ## What's proved, and what's tested
 The proofs take the store's library on trust, and "now" is the date on the machine's clock. They
-cover the calls that return, so they don't rule out a panic, which saves nothing and gets 500.
+don't rule out a request being refused for a full disk, or a panic, which saves nothing and gets 500.
 
 ### Proved of every change
 No route or background task can break these (`State.rules` in src/state.stet). They are also checked
@@ -71,7 +72,8 @@ before each change is saved.
 - **Attempts.** A new or revived job has all of its attempts, and nothing else gives any back. A
   failure costs exactly one if the kind hasn't been paused since the attempt began. Nothing else
   costs any. A job is parked for `too_many_failures` only when it has none left.
-- **Delays.** A job that's to be retried waits exactly as long as is said above.
+- **Delays.** A job that's to be retried is ready again after 10 seconds, doubled for each attempt
+  that it had already used up, and after an hour at most.
 - **Leases.** A lease goes to the caller who asked. It ends only by that worker's report before its
   time is up, or as `lease_expired` once it is.
 - **Pauses.** A kind is paused only as one of its attempts fails. It then starts only trials, and has
@@ -92,7 +94,8 @@ as the server runs, so they aren't proved of data that an earlier build saved.
   is done, as its last row.
 
 ### Proved of one function
-That the routes give these the right inputs, and send what they return, is only tested.
+That these are called when they should be, with the right inputs, and that the routes send what they
+return, is only tested. So it isn't proved that a kind which mostly fails does get paused.
 - A submission is taken unless it would pass the limit on kinds. It's saved with the kind, priority,
   `max_attempts` and payload that were sent, and is ready at once. Any parked job can be revived.
 - A report from a lease's worker that comes in time is taken, with its outcome and message. No other
