@@ -5,7 +5,15 @@ SPEC.md is silent on these, so each has an answer for now.
 
 - **Does a failed trial use one of the job's attempts?** No. Otherwise a long outage would park the
   jobs that were picked as trials. The price is that a kind whose every job always fails temporarily
-  stays paused, and parks none of them, until one job succeeds.
+  stays paused, and parks none of them, until one job succeeds. Three such jobs are enough, and their
+  trials add up to 2,880 rows a day to the histories. A limit on a job's trials would end that.
+- **Which job should be the trial?** The one that has been ready longest, so that each gets a turn.
+  The price is that a good job, however urgent, waits 30 seconds for each hopeless one ahead of it,
+  which is 50 minutes behind 100. Those then pause the kind again. Every other trial could go to the
+  newest job instead, or operators could be given a way to park a job.
+- **Should a trial go ahead of a healthy kind's jobs?** Yes, if its kind has a more urgent job ready.
+  The price is that two such paused kinds, whose trials take over 30 seconds to fail, keep a worker
+  from its healthy kinds for the whole outage. Trials could get just a share of the claims instead.
 - **Do permanent failures count toward a pause?** Yes, since a broken worker could otherwise park a
   whole backlog. The price is that a run of bad payloads pauses a healthy kind, and then leaves it
   at one trial every 30 seconds until a good job's turn comes.
@@ -14,6 +22,16 @@ SPEC.md is silent on these, so each has an answer for now.
 - **What does a claim get if it's sent again after its lease has ended?** 409 `lease_ended`, and not
   its first reply, since the job may be another worker's by then, even as the kind's one trial. The
   price is that a worker has to take that 409 as "poll again with a new key".
+- **Does the server's own downtime count against jobs?** Yes. Leases keep running while it's down, and
+  each that ran out is a failure. So a long restart can pause a healthy kind, and park jobs whose
+  workers had finished them but couldn't report. Those attempts could be excused instead.
+- **What if the machine's clock was wrong?** Times are dates on that clock. If it's set forward,
+  leases end early. If it's set back, a job, a trial or a lease's end waits until the clock reaches
+  its time again. So if it was briefly a year fast, jobs submitted and kinds paused meanwhile are
+  stuck for a year, and no operator can free them. A time that's too far ahead could count as due.
+- **Do producers have to trust each other?** Yes, since they share the kinds. One can pause a kind for
+  all of them, or use up the 10,000 kinds for good, as by putting an id in each name. Each could have
+  its own kinds or its own limit instead.
 - **What becomes of a long report when the disk is full?** It gets 507, since the store's reserve
   takes only small changes, and a stack trace is too much. Unless the worker sends a shorter one, the
   lease runs out and the chore runs again. The server could cut the message short instead.
@@ -42,10 +60,8 @@ SPEC.md is silent on these, so each has an answer for now.
 - A trial's job has to be ready, so a trial can be later than 30 seconds if every job is delayed.
 - The failure that starts a pause isn't excused. An excused permanent failure still parks its job.
 - An attempt that began before a pause has no say in ending it, or in starting the next.
-- Leases can't be extended, and keep running while the server is down. A trial whose worker has died
-  holds up its kind until its lease ends.
-- Times are dates on the machine's clock. If it's set back, a job, a trial or a lease's end that was
-  due by then waits until the clock reaches its time again. If it's set forward, leases end early.
+- Leases can't be extended. A trial whose worker has died holds up its kind until its lease ends,
+  which can be a day later.
 - Any parked job can be revived, whatever parked it. Its delays start over, and its attempts' numbers
   go on from where they were.
 - A report that's sent again gets the job as it is now. One with another outcome gets 409.
