@@ -16,7 +16,12 @@ pub type Mode = active(recent: List<Sample>) | paused(trial_at: Moment) | on_tri
 // that it can tell whether another began while it ran.
 pub type Permit = ordinary(pauses: Int) | trial
 
-pub data Circuit { mode: Mode = :active([]), pauses: Int = 0 }
+pub data Circuit {
+  mode: Mode = :active([]),
+  pauses: Int = 0,
+  // how many have gone out in the latest pause, which is also the last one's number
+  trials: Int = 0,
+}
 
 // Returns none if no attempt may begin now.
 pub fn Circuit.permit(self, now: Moment) -> Permit? {
@@ -29,7 +34,11 @@ pub fn Circuit.permit(self, now: Moment) -> Permit? {
 
 pub fn Circuit.begin_attempt(edit self, job_id: Str, now: Moment) -> Permit {
   permit = @permit(now) else panic("a job is only picked from a kind that permits it")
-  if permit == :trial { @mode = :on_trial(job_id) }
+  if permit == :trial {
+    @mode = :on_trial(job_id)
+    @trials += 1
+  }
+
   permit
 }
 
@@ -80,6 +89,7 @@ pub fn Circuit.end_attempt(edit self, permit: Permit, has_failed: Bool, now: Mom
   if has_failed and mostly_failed(recent) {
     @mode = :paused(now + time_between_trials)
     @pauses += 1
+    @trials = 0
   } else {
     @mode = :active(recent)
   }

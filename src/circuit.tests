@@ -49,7 +49,19 @@ test "trials go out one at a time, 30 seconds apart, until one succeeds" {
   circuit.end_attempt(:trial, true, start + 40s)
   expect circuit.permit(start + 70s - 1ms) is none
   run(edit circuit, "s", start + 70s)
-  expect circuit == Circuit { mode: :active([]), pauses: 1 }
+  expect circuit == Circuit { mode: :active([]), pauses: 1, trials: 2 }
+}
+
+test "every trial takes a number, and each pause starts them over" {
+  var circuit = Circuit {}
+  for _ in 0..2 {
+    run(edit circuit, "FFFFFFFFFF")
+    expect circuit.trials == 0
+    for at, outcome in ["F", "F", "s"] {
+      run(edit circuit, outcome, start + 30s * (at + 1))
+      expect circuit.trials == at + 1
+    }
+  }
 }
 
 test "an attempt from before a pause is ignored, both during the pause and after it" {

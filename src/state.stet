@@ -179,6 +179,20 @@ pub State is saved_state.Stored {
     )
     proved require kept_trials_in_turn
 
+    trials_numbered = kinds.all_changes(before.kinds, (_, old_kind, new_kind) => {
+      kind = new_kind else return true
+      was = old_kind else Kind {}
+      kind.circuit.trials == match (was.circuit.mode, kind.circuit.mode) {
+        (:active(_), :paused(_)) => 0
+        (:paused(_), :on_trial(_)) => was.circuit.trials + 1
+        else => was.circuit.trials
+      }
+    })
+
+    kept_trials_numbered =
+      tx.keeps_rule("the trials of each pause are numbered from 1", trials_numbered)
+    proved require kept_trials_numbered
+
     attempts_exact = jobs.all_changes(before.jobs, (_, old_job, new_job) => {
       job = new_job else return true
       was = old_job else return job.attempts_left == job.max_attempts

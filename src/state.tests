@@ -412,8 +412,38 @@ test "a trial goes out only when it's due, and its kind names it" {
   expect broken_by(before, state => {
     move_job(edit state, waiting_job, trial_job)
     set_mode(edit state, :on_trial(named_trial))
+    set_trials(edit state, 1)
   }) == if trial_at == start and named_trial == "a" { "" } else { turn_rule }
 
   expect broken_by(state_with(trial_job, on_trial), state => set_mode(edit state, :on_trial("c")))
     == turn_rule
+}
+
+fn set_trials(edit state: State, trials: Int) {
+  _ = state.kinds.update("mail", kind => { kind.circuit.trials = trials })
+}
+
+const number_rule = "the trials of each pause are numbered from 1"
+
+test "a trial takes the next number, and nothing else takes one" {
+  trials = each(0, 2, 3, 4)
+  before = state_with(waiting_job, Circuit { ..paused, trials: 2 })
+  expect broken_by(before, state => {
+    move_job(edit state, waiting_job, trial_job)
+    set_mode(edit state, :on_trial("a"))
+    set_trials(edit state, trials)
+  }) == if trials == 3 { "" } else { number_rule }
+
+  expect broken_by(before, state => set_trials(edit state, trials))
+    == if trials == 2 { "" } else { number_rule }
+}
+
+test "a pause doesn't go on from the numbers of the last" {
+  trials = each(0, 3)
+  expect broken_by(state_with(running_job, Circuit { trials: 3 }), state => {
+    move_job(edit state, running_job, charged_job)
+    state.history.insert(("a", 1), Attempt { ..ended_attempt, outcome: :temporary_failure })
+    set_paused(edit state, start + 30s)
+    set_trials(edit state, trials)
+  }) == if trials == 0 { "" } else { number_rule }
 }
