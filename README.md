@@ -54,8 +54,10 @@ report or by their lease running out, for as long as the store's reserve lasts. 
   then run again while its first worker is still busy, so make chores safe to repeat.
 - **Pauses.** A failure pauses its kind if more than half of the kind's recent attempts have failed.
   Those are the last 20 that ended in the past hour, and there have to be at least 10.
-- **Trials.** After 30 seconds, the job that has been ready longest goes out alone, as a trial. If it
-  succeeds, the kind reopens with a clean record. If not, the next trial is due 30 seconds later.
+- **Trials.** After 30 seconds, one job goes out alone, as a trial. If it succeeds, the kind reopens
+  with a clean record. If not, the next trial is due 30 seconds later. A pause's first trial, third
+  and so on go to the newest ready job that has never been attempted, whatever its priority. The
+  others go to the job that has been ready longest, and so do those if there's no such job.
 - **Excused attempts.** A trial, or any attempt that overlaps a pause, costs its job no attempt. If
   it fails temporarily, the job still waits, but its later delays don't grow.
 

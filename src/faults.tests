@@ -59,7 +59,7 @@ test "whatever fails, a claim that's retried gets the one trial" {
       trial = claim_job(["mail"])
     }
 
-    expect trial.text_at("id") == ids[0] and claim_job(["mail"]).status() == 204
+    expect trial.text_at("id") == ids[1] and claim_job(["mail"]).status() == 204
     expect report(trial, "success").status() == 200 and not is_paused("mail")
   })
 }

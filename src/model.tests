@@ -24,7 +24,12 @@ data ModelJob {
 fn ModelJob.is_trial(self) -> Bool { @lease?.trial == true }
 
 // `trial_at` is none unless the kind is paused.
-data ModelKind { results: List<(Moment, Bool)> = [], trial_at: Moment? = none, pauses: Int = 0 }
+data ModelKind {
+  results: List<(Moment, Bool)> = [],
+  trial_at: Moment? = none,
+  is_newests_turn: Bool = true,
+  pauses: Int = 0,
+}
 
 type Model { jobs: List<ModelJob> = [], kinds: Map<Text, ModelKind> = Map() }
 
@@ -46,7 +51,8 @@ fn Model.hand_out(edit self, kinds: [KindName], now: Moment, ends_at: Moment) ->
     }
   }
 
-  (_, _, chosen) = try offers.min()
+  (_, _, first) = try offers.min()
+  chosen = @take_turn(first, now)
   edit job = @jobs[chosen]
   job.stage = :running
   trial = @kinds.get(job.kind)?.trial_at is not none
@@ -54,6 +60,18 @@ fn Model.hand_out(edit self, kinds: [KindName], now: Moment, ends_at: Moment) ->
   job.lease = LeaseView { attempt, worker: "wes", started_at: now, ends_at, trial }
   job.has_met_pause = trial
   chosen
+}
+
+// Returns the job that goes out when this one is first in line.
+fn Model.take_turn(edit self, first: Int, now: Moment) -> Int {
+  name = copy @jobs[first].kind
+  edit kind = @kinds.get(name) else return first
+  if kind.trial_at is none { return first }
+  kind.is_newests_turn = not kind.is_newests_turn
+  if kind.is_newests_turn { return first }
+  @jobs.find_last_where(job => {
+    job.kind == name and job.stage == :waiting and job.since <= now and job.history.is_empty()
+  }) else first
 }
 
 fn Model.finish(edit self, at: Int, outcome: Outcome, now: Moment) {
@@ -91,6 +109,7 @@ fn Model.finish(edit self, at: Int, outcome: Outcome, now: Moment) {
     failed = recent.count(((_, has_failed)) => has_failed)
     if outcome != :success and recent.size >= 10 and failed > recent.size - failed {
       kind.trial_at = now + 30s
+      kind.is_newests_turn = true
       kind.pauses += 1
       for edit other in @jobs {
         if other.kind == was.kind { other.has_met_pause = true }

@@ -20,7 +20,7 @@ test "a paused kind holds its jobs until a trial succeeds, and other kinds go on
     move_clock(30s)
     trial = claim_job(["mail"])
     expect trial.json_at("lease.trial") == "true" and claim_job(["mail"]).status() == 204
-    expect client("olga").get("/kinds/mail").text_at("trial_job") == ids[0]
+    expect client("olga").get("/kinds/mail").text_at("trial_job") == ids[2]
 
     _ = report(trial, "success")
     expect not is_paused("mail")
@@ -80,17 +80,17 @@ test "a trial outlasts a power failure, and another follows if its worker vanish
 
     wait(21s)
     expect report(lost, "success").status() == 409 and is_paused("mail")
-    expect show(ids[0]).int_at("attempts_left") == 5 and claim_job(["mail"]).status() == 204
+    expect show(ids[1]).int_at("attempts_left") == 5 and claim_job(["mail"]).status() == 204
     move_clock(30s)
-    expect claim_job(["mail"]).text_at("id") == ids[1]
+    expect claim_job(["mail"]).text_at("id") == ids[0]
   })
 }
 
 test "an urgent job that always fails can't keep its kind paused" {
   with_server(() => {
     pause("mail")
-    hopeless = submit("mail", priority: 100)
     good = submit("mail", priority: 0)
+    hopeless = submit("mail", priority: 100)
     move_clock(30s)
     expect report(claim_job(["mail"]), "temporary_failure").text_at("id") == hopeless
     move_clock(30s)

@@ -3,13 +3,14 @@ import ./job { Job, KindName, top_priority }
 import ./state { State }
 
 // The job that one kind has to offer. Of several offers, the one with the lowest `place` is taken.
-data Offer { id: Text, place: (Int, Moment) }
+// That ends with the id of a job of the kind, which settles ties.
+data Offer { id: Text, place: (Int, Moment, Text) }
 
 // Returns the id of the ready job with the highest priority in any of these kinds. Of equals, it's
 // the one that has been ready longest. A paused kind offers only its trial.
 pub fn next_job(state: State, kinds: [KindName], now: Moment) -> Text? {
   offers = kinds.filter_map(name => offer_of(state, name, now))
-  best = try offers.min_by(offer => (offer.place, offer.id[..]))
+  best = try offers.min_by(offer => offer.place)
   best.id
 }
 
@@ -18,16 +19,32 @@ fn offer_of(state: State, kind_name: Str, now: Moment) -> Offer? {
   if kind.circuit.permit(now) is none { return none }
   (urgent_id, urgent) = try most_urgent(state, kind_name, now)
   :paused(trial_at) = kind.circuit.mode
-    else return Offer { id: urgent_id, place: (-urgent.priority, ready_at(urgent)) }
+    else return Offer { id: urgent_id, place: (-urgent.priority, ready_at(urgent), urgent_id) }
 
   // A failed trial costs its job nothing. So if trials went by priority, one hopeless job could be
-  // every trial, and the kind would never reopen. By age, each job gets a turn.
+  // every trial, and the kind would never reopen. By age, each job gets a turn. But by age
+  // alone, a good job would wait behind a whole backlog of hopeless ones, so odd trials try the
+  // newest.
   oldest_rows = state.jobs.all_by(it => it.by_age).under(kind_name).limit(1).to_list()
   (oldest_id, oldest) = oldest_rows.first() else panic("the most urgent job is in line")
+  number = kind.circuit.trials + 1
+  id = if number % 2 == 1 {
+    newest_untried(state, kind_name, now) else oldest_id
+  } else {
+    oldest_id
+  }
 
   // The trial is as urgent as the jobs that wait on it. It joins the line when it falls due, so
   // that slow trials can't keep a worker from its other kinds.
-  Offer { id: oldest_id, place: (-urgent.priority, max(trial_at, ready_at(oldest))) }
+  Offer { id, place: (-urgent.priority, max(trial_at, ready_at(oldest)), oldest_id) }
+}
+
+// An untried job is ready from when it was submitted, so this only passes any over if the clock has
+// been set back. Jobs from the same moment are in the order of their ids, and so of their arrival.
+fn newest_untried(state: State, kind_name: Str, now: Moment) -> Text? {
+  ready = state.jobs.all_by(it => it.untried).under(kind_name).through((kind_name, now))
+  ids = ready.reversed().limit(1).keys()
+  ids.first()
 }
 
 // If the first job at a priority is still waiting out a delay, then so are the rest. So this reads

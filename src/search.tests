@@ -13,8 +13,8 @@ fn with_server(scene: fn()) { scenarios.run(main.main, settings: token_settings,
 // Chance would seldom pause a kind, so this leaves one with parked jobs, a waiting job and a trial.
 fn set_up(kind: Str) -> Customer {
   pause(kind)
-  revived = submit(kind)
   for _ in 0..2 { _ = submit(kind, max_attempts: 1) }
+  revived = submit(kind)
   move_clock(30s)
   _ = report(claim_job([kind]), "permanent_failure")
   _ = revive(revived)

@@ -22,8 +22,9 @@ pub const database = saved_state.Database<State>.new()
 pub data JobIndexes {
   // Waiting jobs, by kind, then by negated priority, and then by when they're ready.
   by_urgency: store.Index<(Text, Int, Moment)>,
-  by_age: store.Index<(Text, Moment)>,  // waiting jobs, by kind and then by when they're ready
-  by_stage: store.Index<(Text, Text)>,  // the stage's name, and the kind
+  by_age: store.Index<(Text, Moment)>,   // waiting jobs, by kind and then by when they're ready
+  untried: store.Index<(Text, Moment)>,  // the same, for those that have never been attempted
+  by_stage: store.Index<(Text, Text)>,   // the stage's name, and the kind
   lease_ends: store.Due,
 }
 
@@ -33,6 +34,7 @@ pub JobIndexes is store.Indexes<Text, Job> {
     if job.status is :waiting(ready_at) {
       @by_urgency.add((job.kind, -job.priority, ready_at))
       @by_age.add((job.kind, ready_at))
+      if job.attempts == 0 { @untried.add((job.kind, ready_at)) }
     }
 
     if job.status is :running(lease) { @lease_ends.add(lease.ends_at) }
@@ -192,6 +194,18 @@ pub State is saved_state.Stored {
     kept_trials_numbered =
       tx.keeps_rule("the trials of each pause are numbered from 1", trials_numbered)
     proved require kept_trials_numbered
+
+    // Of two trials in a row, one has an even number. A proof can't follow an index on disk, so
+    // this rule is only checked.
+    oldest_served = jobs.all_changes(before.jobs, (id, _, new_job) => {
+      job = new_job else return true
+      if not job.is_trial() or before.is_trial_of(job.kind, id) { return true }
+      kind = kinds.get(job.kind) else return false
+      kind.circuit.trials % 2 == 1
+        or before.jobs.all_by(it => it.by_age).under(job.kind).limit(1).keys() == [id]
+    })
+
+    tx.guard_rule("every other trial goes to the job that has been ready longest", oldest_served)
 
     attempts_exact = jobs.all_changes(before.jobs, (_, old_job, new_job) => {
       job = new_job else return true

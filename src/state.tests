@@ -447,3 +447,20 @@ test "a pause doesn't go on from the numbers of the last" {
     set_trials(edit state, trials)
   }) == if trials == 0 { "" } else { number_rule }
 }
+
+test "every other trial goes to the job that has been ready longest" {
+  (number, is_oldest) = (each(1..=4), each(false, true))
+  var before = state_with(waiting_job, Circuit { ..paused, trials: number - 1 })
+  other_ready_at = if is_oldest { start + 1ms } else { start - 1ms }
+  before.jobs.insert("b", Job { ..waiting_job, status: :waiting(other_ready_at) })
+  expect broken_by(before, state => {
+    move_job(edit state, waiting_job, trial_job)
+    set_mode(edit state, :on_trial("a"))
+    set_trials(edit state, number)
+  })
+    == if is_oldest or number is 1 | 3 {
+      ""
+    } else {
+      "every other trial goes to the job that has been ready longest"
+    }
+}
