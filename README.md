@@ -60,6 +60,9 @@ report or by their lease running out, for as long as the store's reserve lasts. 
   others go to the job that has been ready longest, and so do those if there's no such job.
 - **Excused attempts.** A trial, or any attempt that overlaps a pause, costs its job no attempt. If
   it fails temporarily, the job still waits, but its later delays don't grow.
+- **Downtime.** An attempt whose lease has already run out when the server starts is excused too, and
+  isn't one of its kind's recent attempts. If it was a trial, it's a failed one. A lease that still
+  has time at the start, however little, is an ordinary one.
 
 ## What's proved, and what's tested
 The proofs take the store's library on trust, and "now" is the date on the machine's clock. They

@@ -1,6 +1,6 @@
 // Each of these runs many times, with a different crash, power failure or disk fault in `simulate`.
 import json
-import server/scenarios { checkpoint, main_host, move_clock, set_disk_fault, wait }
+import server/scenarios { checkpoint, kill, main_host, move_clock, set_disk_fault, start, wait }
 import ./clients {
   claim_job, client, history, is_paused, pause, report, show, submit, token_settings,
 }
@@ -35,9 +35,31 @@ test "whatever fails, a lease that runs out is ended once" {
   with_server(() => {
     id = submit("mail")
     _ = claim_job(["mail"], lease_seconds: 1)
+    since = checkpoint()
     simulate(() => wait(2s))
     wait(2m)
-    expect show(id).int_at("attempts_left") == 4 and history(id).int_at("items.size") == 1
+
+    // It's excused only if a fault stopped the server, and the lease was over when it came back.
+    is_excused = history(id).json_at("items.0.excused") == "true"
+    expect not is_excused or since.output().contains("ready")
+    expect show(id).int_at("attempts_left") == if is_excused { 5 } else { 4 }
+    expect history(id).int_at("items.size") == 1
+  })
+}
+
+test "whatever fails at the start, a lease that ran out in downtime is excused" {
+  with_server(() => {
+    id = submit("mail", max_attempts: 1)
+    _ = claim_job(["mail"], lease_seconds: 1)
+    kill()
+    wait(48h)
+    simulate(() => {
+      start([])
+      wait(2s)
+    })
+
+    wait(2m)
+    expect show(id).int_at("attempts_left") == 1 and history(id).int_at("items.size") == 1
   })
 }
 
@@ -125,5 +147,19 @@ test "with only the reserve left, a lease that runs out is taken back" {
     expect show(id).text_at("state") == if is_trial { "waiting" } else { "parked" }
     expect history(id).text_at("items.0.outcome") == "lease_expired"
     expect client("olga").get("/totals").int_at("counts.running") == 0
+  })
+}
+
+test "with only the reserve left, a lease that ran out in downtime is excused" {
+  with_server(() => {
+    id = submit("mail", max_attempts: 1)
+    wait(2m)  // Until a new store has saved a record of its types, it needs room to start again.
+    _ = claim_job(["mail"], lease_seconds: 20)
+    fill_disk()
+    kill()
+    wait(22s)
+    start([])
+    wait(2s)
+    expect show(id).text_at("state") == "waiting" and show(id).int_at("attempts_left") == 1
   })
 }

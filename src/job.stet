@@ -21,7 +21,21 @@ pub type MaxAttempts = Int where 1 <= it <= 100
 pub type Stage = waiting | running | done | parked
 
 // A worker's hold on a job, for one attempt.
-pub data Lease { worker: Text, started_at: Moment, ends_at: Moment, permit: Permit }
+pub data Lease {
+  worker: Text,
+  started_at: Moment,
+  ends_at: Moment,
+  permit: Permit,
+  server_started_at: Moment? = none,  // when the server that granted it had started
+}
+
+// Returns whether the lease's time was already up when the server last started. One that was
+// granted since then doesn't count, though it can end at an earlier date if the clock has been set
+// back.
+pub fn Lease.ran_out_in_downtime(self, server_started_at: Moment?) -> Bool {
+  started_at = server_started_at else return false
+  @ends_at <= started_at and @server_started_at != started_at
+}
 
 pub type Outcome = success | temporary_failure | permanent_failure | lease_expired
 pub type ParkedFor = too_many_failures | permanent_failure

@@ -11,7 +11,7 @@ import server/saved_state { Tx }
 import server/saved_state_disk
 import ./access
 import ./privacy
-import ./queue
+import ./queue { ServerStart }
 import ./routes
 import ./state { State, database }
 
@@ -25,7 +25,7 @@ fn add_routes(edit router: http.Router<Text>) {
 
 fn expire_lease(edit state: State, edit tx: Tx, id: Str) {
   tx.allow_when_full()  // This takes the place of the report, which would have been allowed too.
-  queue.expire_lease(edit state, id, tx.now)
+  queue.expire_lease(edit state, id, tx.now, settings.Given<ServerStart>.get())
 }
 
 // One producer may submit all of a team's jobs, each with a key. The keys are kept on disk.
@@ -41,16 +41,20 @@ fn main() {
   // Check the settings first, since opening the data may upgrade it, and that can't be undone.
   http_config.validate(host)
   with saved_state.Store = saved_state_disk.open(database, store_options) {
+    // This comes after opening the data, which can be slow, since no worker can report meanwhile.
+    server = ServerStart { at: Clock.now() }
     cores.each(config.core_count(port), _ => {
-      http.serve(
-        host,
-        port,
-        http_config,
-        request => tokens.sign_in(request),
-        http.coded_errors,
-        add_routes,
-        store: database.upkeep(),
-      )
+      with settings.Given = settings.give(server) {
+        http.serve(
+          host,
+          port,
+          http_config,
+          request => tokens.sign_in(request),
+          http.coded_errors,
+          add_routes,
+          store: database.upkeep(),
+        )
+      }
     })
   }
 }

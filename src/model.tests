@@ -5,7 +5,7 @@ import random
 import server/saved_state
 import ./job { KindName, MaxAttempts, Outcome, Priority, Stage }
 import ./picking
-import ./queue { NewJob, Report }
+import ./queue { NewJob, Report, ServerStart }
 import ./state { State }
 import ./views { AttemptView, LeaseView }
 
@@ -17,7 +17,8 @@ data ModelJob {
   stage: Stage = :waiting,
   failures: Int = 0,
   lease: LeaseView? = none,
-  has_met_pause: Bool = false,  // during its latest attempt
+  has_met_pause: Bool = false,     // during its latest attempt
+  has_met_downtime: Bool = false,  // its latest lease was already over at a start
   history: List<AttemptView> = [],
 }
 
@@ -31,7 +32,11 @@ data ModelKind {
   pauses: Int = 0,
 }
 
-type Model { jobs: List<ModelJob> = [], kinds: Map<Text, ModelKind> = Map() }
+type Model {
+  jobs: List<ModelJob> = [],
+  kinds: Map<Text, ModelKind> = Map(),
+  started_at: Moment = Moment.epoch(),
+}
 
 fn Model.hand_out(edit self, kinds: [KindName], now: Moment, ends_at: Moment) -> Int? {
   var offers = List<(Int, Moment, Int)>()
@@ -59,6 +64,7 @@ fn Model.hand_out(edit self, kinds: [KindName], now: Moment, ends_at: Moment) ->
   attempt = job.history.size + 1
   job.lease = LeaseView { attempt, worker: "wes", started_at: now, ends_at, trial }
   job.has_met_pause = trial
+  job.has_met_downtime = false
   chosen
 }
 
@@ -74,10 +80,18 @@ fn Model.take_turn(edit self, first: Int, now: Moment) -> Int {
   }) else first
 }
 
+fn Model.restart(edit self, now: Moment) {
+  @started_at = now
+  for edit job in @jobs {
+    if job.lease is some(lease) and lease.ends_at <= now { job.has_met_downtime = true }
+  }
+}
+
 fn Model.finish(edit self, at: Int, outcome: Outcome, now: Moment) {
   was = copy @jobs[at]
   edit job = @jobs[at]
   lease = job.lease.take() else panic("the job isn't running")
+  excused = was.has_met_pause or was.has_met_downtime
   job.history.push(AttemptView {
     attempt: lease.attempt,
     worker: lease.worker,
@@ -86,10 +100,10 @@ fn Model.finish(edit self, at: Int, outcome: Outcome, now: Moment) {
     outcome,
     message: none,
     trial: lease.trial,
-    excused: was.has_met_pause,
+    excused,
   })
 
-  if outcome != :success and not was.has_met_pause { job.failures += 1 }
+  if outcome != :success and not excused { job.failures += 1 }
   job.since = now + Duration.from_seconds(min(10 * 2.pow(was.failures), 3600))
   job.stage = if outcome == :success {
     :done
@@ -103,7 +117,7 @@ fn Model.finish(edit self, at: Int, outcome: Outcome, now: Moment) {
   if lease.trial {
     kind.results = []
     kind.trial_at = if outcome == :success { none } else { now + 30s }
-  } else if not was.has_met_pause {
+  } else if not excused {
     kind.results.push((now, outcome != :success))
     recent = kind.results.last_items(20).filter(((time, _)) => time + 1h > now)
     failed = recent.count(((_, has_failed)) => has_failed)
@@ -124,6 +138,12 @@ const kind_names: List<KindName> = ["mail", "mail.bulk"]
 
 // Takes one random step in both, and returns who took it.
 fn step(edit state: State, edit model: Model, edit rng: random.Rng, now: Moment) -> Text {
+  if rng.below(50) == 0 {
+    model.restart(now)
+    return ""
+  }
+
+  server = ServerStart { at: model.started_at }
   roll = rng.below(10)
   if roll < 2 {
     kind = kind_names[rng.below(2)]
@@ -138,7 +158,10 @@ fn step(edit state: State, edit model: Model, edit rng: random.Rng, now: Moment)
     lease_time = [1s, 10s, 5m, 24h, 24h][rng.below(5)]
     id = picking.next_job(state, kinds, now)
     expect id == model.hand_out(kinds, now, now + lease_time).map(at => id_of(at))
-    if id is some(chosen) { _ = queue.start(edit state, chosen, "wes", now, lease_time) }
+    if id is some(chosen) {
+      _ = queue.start(edit state, chosen, "wes", now, lease_time, server)
+    }
+
     "wes"
   } else if roll < 9 {
     at = any_job(model, :running, edit rng) else return ""
@@ -154,7 +177,7 @@ fn step(edit state: State, edit model: Model, edit rng: random.Rng, now: Moment)
     sent = Report { worker: "wes", attempt: lease.attempt, outcome }
     if now >= lease.ends_at {
       expect queue.report(edit state, id_of(at), sent, now) fails error.Error { status: 409, .. }
-      queue.expire_lease(edit state, id_of(at), now)
+      queue.expire_lease(edit state, id_of(at), now, server)
       model.finish(at, :lease_expired, now)
       return ""
     }

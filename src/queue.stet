@@ -58,15 +58,34 @@ pub fn payload_of(state: State, id: Str) -> RawJson {
   RawJson.read_json(text) else panic("a payload was JSON when it was saved")
 }
 
+// When this run of the server began. Each change that grants a lease or takes one back saves it, so
+// nothing has to be written at the start itself, when the disk may be full.
+pub data ServerStart { at: Moment }
+
 // Starts an attempt at a job that `picking.next_job` chose.
-pub fn start(edit state: State, id: Str, worker: Str, now: Moment, lease_time: Duration) -> Job {
+pub fn start(
+  edit state: State,
+  id: Str,
+  worker: Str,
+  now: Moment,
+  lease_time: Duration,
+  server: ServerStart,
+) -> Job {
   claim state.jobs.row(id) == result
   claim result.status is :running(lease) and lease.ends_at == now + lease_time
 
+  state.server_started_at = server.at
   var job = state.jobs.get(id) else panic("the job has just been picked")
   var kind = kind_of(state, job)
   permit = kind.circuit.begin_attempt(id, now)
-  job.start(Lease { worker, started_at: now, ends_at: now + lease_time, permit })
+  job.start(Lease {
+    worker,
+    started_at: now,
+    ends_at: now + lease_time,
+    permit,
+    server_started_at: server.at,
+  })
+
   kind.counts.move(:waiting, :running)
   state.kinds.put(job.kind, kind)
   state.jobs.put(id, job)
@@ -123,11 +142,14 @@ fn lease_expired() -> error.Error {
 }
 
 // Takes a job back from a worker that didn't report in time.
-pub fn expire_lease(edit state: State, id: Str, now: Moment) {
+pub fn expire_lease(edit state: State, id: Str, now: Moment, server: ServerStart) {
+  claim state.server_started_at == server.at
+
   if state.jobs.get(id)?.status is some(:running(lease)) and now < lease.ends_at {
     panic("a lease only falls due once it has ended")
   }
 
+  state.server_started_at = server.at
   _ = end_attempt(edit state, id, :lease_expired, none, now)
 }
 
@@ -136,9 +158,15 @@ fn end_attempt(edit state: State, id: Str, outcome: Outcome, message: Text?, now
   :running(lease) = was.status else panic("only a running job's attempt is ended")
   var kind = kind_of(state, was)
   if was.is_trial() and kind.circuit.mode != :on_trial(id) { panic("a kind names its trial job") }
-  is_excused = kind.circuit.excuses(lease.permit)
+  was_down = lease.ran_out_in_downtime(state.server_started_at)
+  is_excused = was_down or kind.circuit.excuses(lease.permit)
   job = was.after_attempt(outcome, is_excused, now)
-  kind.circuit.end_attempt(lease.permit, has_failed: outcome != :success, now: now)
+
+  // Downtime says nothing about the kind, but a trial has to end before the next can go out.
+  if not was_down or was.is_trial() {
+    kind.circuit.end_attempt(lease.permit, has_failed: outcome != :success, now: now)
+  }
+
   kind.counts.move(:running, job.stage())
   state.kinds.put(job.kind, kind)
   state.jobs.put(id, job)

@@ -15,7 +15,7 @@ test "an attempt is leased until the moment that its lease ends" {
   var state = State {}
   now = Moment.epoch()
   _ = submit(edit state, "a", new_job("mail"), "shop", now)
-  _ = start(edit state, "a", "wes", now, 5s)
+  _ = start(edit state, "a", "wes", now, 5s, ServerStart { at: now })
   expect is_leased(state, "a", 1, now + 5s - 1ms) and not is_leased(state, "a", 1, now + 5s)
 }
 
@@ -23,8 +23,18 @@ test "a report is refused from the moment that its lease ends, before the job is
   var state = State {}
   now = Moment.epoch()
   _ = submit(edit state, "a", new_job("mail"), "shop", now)
-  _ = start(edit state, "a", "wes", now, 5s)
+  _ = start(edit state, "a", "wes", now, 5s, ServerStart { at: now })
   sent = Report { worker: "wes", attempt: 1, outcome: :success }
   expect report(edit state, "a", sent, now + 5s) fails error.Error { status: 409, .. }
   expect report(edit state, "a", sent, now + 5s - 1ms).status == :done
+}
+
+test "a lease is excused only if its time was up when the server started" {
+  var state = State {}
+  now = Moment.epoch()
+  _ = submit(edit state, "a", new_job("mail"), "shop", now)
+  _ = start(edit state, "a", "wes", now, 5s, ServerStart { at: now })
+  restarted_after = each(5s - 1ms, 5s)
+  expire_lease(edit state, "a", now + 1m, ServerStart { at: now + restarted_after })
+  expect state.jobs.get("a")?.attempts_left == if restarted_after == 5s { 5 } else { 4 }
 }

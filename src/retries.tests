@@ -144,7 +144,7 @@ test "a lease outlasts a crash, and one that ran out meanwhile is ended" {
     wait(10s)
     start([])
     wait(1s)
-    expect show(ids[0]).text_at("parked_for") == "too_many_failures"
+    expect show(ids[0]).text_at("state") == "waiting" and show(ids[0]).int_at("attempts_left") == 1
     expect report(long, "success").text_at("state") == "done"
   })
 }

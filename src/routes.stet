@@ -1,12 +1,13 @@
 // The HTTP API.
 import error
 import json { Json }
+import settings
 import server/http { Created, Reply, Request, Response }
 import server/verbs { Verbs }
 import ./access { Operator, Producer, Reader, Worker }
 import ./job { KindName, Outcome, Stage }
 import ./picking
-import ./queue { NewJob, Report }
+import ./queue { NewJob, Report, ServerStart }
 import ./state { State, database }
 import ./views { AttemptView, JobView, KindView, Page, Totals }
 
@@ -49,7 +50,8 @@ fn claim_job(worker: Worker, request: Request, wanted: Wanted) -> Response {
   response = database.write(request, worker.caller, (state, tx) => {
     id = picking.next_job(state, wanted.kinds, tx.now) else return http.empty(204)
     lease_time = Duration.from_seconds(wanted.lease_seconds)
-    job = queue.start(edit state, id, tx.user_id, tx.now, lease_time)
+    server = settings.Given<ServerStart>.get()
+    job = queue.start(edit state, id, tx.user_id, tx.now, lease_time, server)
     http.json_of(200, JobView { ..views.of_job(id, job), payload: queue.payload_of(state, id) })
   })
 

@@ -13,6 +13,7 @@ pub type State {
   // By the job's id and the attempt's number, which starts at 1.
   pub history: store.Table<(Text, Int), Attempt, store.OnDisk> = store.Table(),
   pub kinds: store.Table<Text, Kind> = store.Table(),  // by name
+  pub server_started_at: Moment? = none,  // as of the last lease to be granted or taken back
 }
 
 pub State is store.Tables
@@ -43,7 +44,7 @@ pub JobIndexes is store.Indexes<Text, Job> {
 
 pub State is saved_state.Stored {
   fn rules(before: State, after: State, edit tx: Tx) {
-    State { jobs, payloads, history, kinds } = after
+    State { jobs, payloads, history, kinds, server_started_at } = after
 
     none_lost = jobs.all_changes(before.jobs, (_, _, new_job) => new_job is not none)
     kept_none_lost = tx.keeps_rule("no job is lost", none_lost)
@@ -153,6 +154,20 @@ pub State is saved_state.Stored {
     kept_paused = tx.keeps_rule("only a failure pauses a kind", paused_by_failure)
     proved require kept_paused
 
+    // A trial's kind is paused already, and any other is left as it was.
+    downtime_free = jobs.all_changes(before.jobs, (_, old_job, new_job) => {
+      was = old_job else return true
+      job = new_job else return true
+      not after.has_lapsed_while_down(was)
+        or (job.attempts_left == was.attempts_left
+          and (was.is_trial()
+            or kinds.get(was.kind)?.circuit == before.kinds.get(was.kind)?.circuit))
+    })
+
+    kept_downtime_free =
+      tx.keeps_rule("downtime counts against neither a job nor its kind", downtime_free)
+    proved require kept_downtime_free
+
     reopened_by_trial = kinds.all_changes(before.kinds, (name, old_kind, _) => {
       if not before.is_paused(name) or after.is_paused(name) { return true }
       some(:on_trial(id)) = old_kind?.circuit.mode else return false
@@ -211,7 +226,7 @@ pub State is saved_state.Stored {
       job = new_job else return true
       was = old_job else return job.attempts_left == job.max_attempts
       job.attempts_left == match (was.stage(), job.stage()) {
-        (:running, :waiting | :parked) if before.has_run_outside_pauses(was) =>
+        (:running, :waiting | :parked) if not is_excused(before, after, was) =>
           was.attempts_left - 1
         (:parked, :waiting) => job.max_attempts
         else => was.attempts_left
@@ -264,7 +279,7 @@ pub State is saved_state.Stored {
       was.status == :running(attempt.lease)
         and number == was.attempts
         and attempt.ended_at == tx.now
-        and attempt.is_excused == not before.has_run_outside_pauses(was)
+        and attempt.is_excused == is_excused(before, after, was)
         and can_lead_to(attempt.outcome, job.status)
     })
 
@@ -274,7 +289,10 @@ pub State is saved_state.Stored {
     leases_granted = jobs.all_changes(before.jobs, (_, old_job, new_job) => {
       some(:running(lease)) = new_job?.status else return true
       old_job?.stage() == :running
-        or (lease.worker == tx.user_id and lease.started_at == tx.now and tx.now < lease.ends_at)
+        or (lease.worker == tx.user_id
+          and lease.started_at == tx.now
+          and tx.now < lease.ends_at
+          and lease.server_started_at == server_started_at)
     })
 
     // By the two rules on the history, a lease can't end without a new row there.
@@ -353,4 +371,16 @@ fn State.has_run_outside_pauses(self, job: Job) -> Bool {
   :running(lease) = job.status else return false
   :ordinary(pauses_then) = lease.permit else return false
   not @is_paused(job.kind) and @kinds.get(job.kind)?.circuit.pauses == pauses_then
+}
+
+// Returns whether the job is running on a lease from before the server last started, whose time was
+// up by then.
+fn State.has_lapsed_while_down(self, job: Job) -> Bool {
+  :running(lease) = job.status else return false
+  started_at = @server_started_at else return false
+  lease.server_started_at != started_at and lease.ends_at <= started_at
+}
+
+fn is_excused(before: State, after: State, running_job: Job) -> Bool {
+  not before.has_run_outside_pauses(running_job) or after.has_lapsed_while_down(running_job)
 }

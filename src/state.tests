@@ -1,7 +1,7 @@
 // These tests break each rule in `State.rules` on purpose. The routes never do, so nothing else
 // would notice if a rule were weakened or removed.
 
-import ./circuit { Circuit, Mode }
+import ./circuit { Circuit, Mode, Sample }
 import ./job { Lease }
 import ./kind { Counts }
 
@@ -232,6 +232,7 @@ test "a lease begins now, for the worker that asked" {
     Lease { ..lease, worker: "wanda" },
     Lease { ..lease, started_at: start + 1ms },
     Lease { ..lease, ends_at: start },
+    Lease { ..lease, server_started_at: start },
   ] {
     expect broken_by_step(waiting_job, Job { ..running_job, status: :running(false_lease) })
       == lease_rule
@@ -463,4 +464,53 @@ test "every other trial goes to the job that has been ready longest" {
     } else {
       "every other trial goes to the job that has been ready longest"
     }
+}
+
+const downtime_rule = "downtime counts against neither a job nor its kind"
+
+// Returns the rule that's broken if the running job's lease is taken back in this way, by a server
+// that started this long after the lease's end.
+fn broken_by_expiry(
+  started_after: Duration,
+  attempts_left: Int,
+  is_excused: Bool,
+  circuit: Circuit = Circuit {},
+  held: Lease = lease,
+) -> Text {
+  was = Job { ..running_job, status: :running(held) }
+  now = held.ends_at + 1m
+  expired = Attempt {
+    ..ended_attempt,
+    lease: held,
+    outcome: :lease_expired,
+    ended_at: now,
+    is_excused,
+  }
+
+  broken_by(state_with(was), "", now, state => {
+    state.server_started_at = held.ends_at + started_after
+    move_job(edit state, was, Job { ..was, status: :waiting(now + 40s), attempts_left })
+    state.history.insert(("a", 1), expired)
+    _ = state.kinds.update("mail", kind => { kind.circuit = circuit })
+  })
+}
+
+test "downtime counts against neither a job nor its kind" {
+  expect broken_by_expiry(0ms, 3, true) == ""
+  expect broken_by_expiry(0ms, 2, true) == downtime_rule
+  expect broken_by_expiry(0ms, 3, false) == history_rule
+
+  now = lease.ends_at + 1m
+  sampled = Circuit { mode: :active([Sample { ended_at: now, has_failed: true }]) }
+  for circuit in [sampled, Circuit { ..paused, mode: :paused(now + 30s) }] {
+    expect broken_by_expiry(0ms, 3, true, circuit) == downtime_rule
+  }
+}
+
+test "a lease that had time when the server started, or was granted since, isn't excused" {
+  (started_after, held) =
+    each((-1ms, lease), (0ms, Lease { ..lease, server_started_at: lease.ends_at }))
+  expect broken_by_expiry(started_after, 2, false, held: held) == ""
+  expect broken_by_expiry(started_after, 3, false, held: held) == attempts_rule
+  expect broken_by_expiry(started_after, 2, true, held: held) == history_rule
 }
