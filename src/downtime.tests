@@ -1,6 +1,8 @@
 // Scenes about leases that are out when the server stops.
 import time
-import server/scenarios { Reply, kill, move_clock, power_loss, send_sigterm, start, wait }
+import server/scenarios {
+  Reply, kill, move_clock, power_loss, send_sigterm, set_disk_fault, start, wait,
+}
 import ./clients {
   claim_job, client, history, is_paused, pause, report, show, submit, token_settings,
 }
@@ -102,6 +104,19 @@ test "a lease that outlasts one restart is excused if it runs out in the next" {
     }
 
     expect show(id).int_at("attempts_left") == 5
+    expect history(id).json_at("items.0.excused") == "true"
+  })
+}
+
+test "a lease that runs out while the server opens its data is excused" {
+  with_server(() => {
+    id = submit("mail")
+    _ = claim_job(["mail"], lease_seconds: 1)
+    kill()
+    set_disk_fault(:slow(200ms))
+    start([])
+    set_disk_fault(:ok)
+    wait(10s)
     expect history(id).json_at("items.0.excused") == "true"
   })
 }
