@@ -22,6 +22,10 @@ A write is on disk before it's answered. In another shell, take a job from start
     as operator /jobs/$id/attempts
     as operator /totals
 
+On data from before trials took turns, the first start builds an index. That needs room on the disk,
+and about 3 seconds for 300,000 jobs. The older program can't open the data once this one has used
+it.
+
 ## The API
 | Request | Who | What it does |
 |-|-|-|
@@ -64,6 +68,22 @@ report or by their lease running out, for as long as the store's reserve lasts. 
   isn't one of its kind's recent attempts. If it was a trial, it's a failed one. A lease that still
   has time at the start, however little, is an ordinary one.
 
+## Limits to plan for
+- **A good job can still wait long.** No rule can tell which jobs are good. One gets an early trial
+  only while it's the newest untried job. If hopeless ones keep arriving after it, or it has been
+  attempted before, it waits its turn by age, however urgent it is. That takes up to two trials, or
+  a minute plus the time that they run, for each job that has been ready longer. And once a kind
+  reopens, its hopeless jobs can pause it again.
+- **Each paused kind can tie up one worker.** A trial is as urgent as its kind's most urgent ready
+  job, so slow trials can keep a worker from its healthy kinds for a whole outage. Run more workers
+  than you have kinds that may be paused at once.
+- **A wrong clock can strand jobs.** Times are dates on the machine's clock. If it's briefly a year
+  fast, the jobs, leases and pauses from that time are stuck for a year, and no operator can free
+  them.
+- **Producers share the kinds.** Any of them can pause a kind for all, or use up the 10,000 kinds
+  for good, as by putting an id in each name. Give tokens only to producers that trust each other.
+- **The data only grows.** Finished jobs are kept, and each failed trial adds a row to a history.
+
 ## What's proved, and what's tested
 The proofs take the store's library on trust, and "now" is the date on the machine's clock. They
 don't rule out a request being refused for a full disk, or a panic, which saves nothing and gets 500.
@@ -75,8 +95,12 @@ before each change is saved.
   `max_attempts`, producer or time of submission ever changes. It starts only when it's waiting and
   its delay is over, and one that's done never changes.
 - **Attempts.** A new or revived job has all of its attempts, and nothing else gives any back. A
-  failure costs exactly one if the kind hasn't been paused since the attempt began. Nothing else
-  costs any. A job is parked for `too_many_failures` only when it has none left.
+  failure costs exactly one, unless its attempt overlapped a pause or its lease ran out in downtime.
+  Nothing else costs any. A job is parked for `too_many_failures` only when it has none left.
+- **Downtime.** A lease from an earlier run, whose time was up at the server's start, costs no
+  attempt. Unless it was a trial, it changes neither its kind's recent attempts nor whether that is
+  paused. This goes by the start that's saved with the change. That it's the real one is only
+  tested.
 - **Delays.** A job that's to be retried is ready again after 10 seconds, doubled for each attempt
   that it had already used up, and after an hour at most.
 - **Leases.** A lease goes to the caller who asked. It ends only by that worker's report before its
@@ -84,10 +108,10 @@ before each change is saved.
 - **Pauses.** A kind is paused only as one of its attempts fails. It then starts only trials, and has
   at most one running. A trial goes out no sooner than 30 seconds after the pause or the last failed
   trial. The kind reopens when its trial succeeds, and in no other way. A worker may still be busy
-  with a trial whose lease has run out.
+  with a trial whose lease has run out. Each pause's trials are numbered from 1, with no gaps.
 - **Histories.** An attempt that ends adds one row, nothing else adds any, and none is ever changed.
   The row has that attempt's lease, the time it was ended, an outcome that fits what became of the
-  job, and whether it overlapped a pause.
+  job, and whether it was excused for a pause or for downtime.
 
 ### Proved of the whole store
 These hold of an empty store, and every change keeps them (src/soundness.stet). Nothing checks them
@@ -105,7 +129,7 @@ return, is only tested. So it isn't proved that a kind which mostly fails does g
   `max_attempts` and payload that were sent, and is ready at once. Any parked job can be revived.
 - A report from a lease's worker that comes in time is taken, with its outcome and message. No other
   report changes anything.
-- An attempt that overlapped no pause starts one just when the numbers above say so. A reopened kind
+- An attempt that isn't excused starts a pause just when the numbers above say so. A reopened kind
   has a clean record, and attempts from before the pause don't count against it.
 - The totals are the sums of the kinds' counts.
 - What a producer gets from `GET /jobs/ID`, even a refusal, is the same whether or not another
@@ -116,9 +140,15 @@ The proofs lean on these checks, each of which panics if it fails: the job that 
 and its kind may start it, a lease that fell due has ended, a trial that ends is the one that its
 kind names, and a job with no attempts left is parked.
 
+That each even-numbered trial goes to the job that has been ready longest isn't proved. It's checked
+against the index of waiting jobs before each change is saved, and a claim that broke it would get
+500.
+
 ### Only tested
-- Which job goes next, that a job which can go out does, and that a lease which has run out is
-  taken back promptly. The tests compare the queue with a plain model, and run scenes on the server.
+- Which job goes next, as for an odd-numbered trial, that a job which can go out does, and that a
+  lease which has run out is taken back promptly. The tests compare the queue with a plain model,
+  and run scenes on the server.
+- That a trial is claimed quickly behind 300,000 jobs (slow/backlog.py, which is run by hand).
 - The fields of the replies, and the defaults and limits of the requests.
 - That a repeated submission or claim is done once, and that a repeated claim gets 409 after its
   lease has ended.

@@ -1,7 +1,7 @@
 #!/usr/bin/env python3
 """Checks that trials stay quick behind 300,000 jobs, and that a restart excuses 20,000 leases.
 
-It takes about three minutes. Run it as `PROGRAM=tmp/main PORT=8099 slow/backlog.py`.
+It takes a few minutes. Run it as `PROGRAM=tmp/main PORT=8099 slow/backlog.py`.
 """
 import http.client
 import json
