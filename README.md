@@ -36,7 +36,8 @@ it.
 | `GET /jobs/ID/attempts` | operator | Lists the attempts that have ended |
 | `GET /jobs?state=S&kind=K` | operator | Lists the jobs that are `waiting`, `running`, `done` or `parked`. `kind` is optional |
 | `POST /jobs/ID/revive` | operator | Puts a parked job back in line, with all of its attempts |
-| `GET /kinds`, `GET /kinds/K` | operator | Shows a kind's counts, whether it's paused, and its trial |
+| `GET /kinds`, `GET /kinds/K` | operator | Shows a kind's counts, whether it's paused or held, and its trial |
+| `POST /kinds/K/hold`, `POST /kinds/K/release` | operator | Stops a kind from handing out jobs, or lets it go on. Either may be repeated |
 | `GET /totals` | operator | Shows the counts over all kinds |
 | `GET /healthz` | anyone | Says whether the server is up |
 
@@ -67,6 +68,12 @@ report or by their lease running out, for as long as the store's reserve lasts. 
 - **Downtime.** An attempt whose lease has already run out when the server starts is excused too, and
   isn't one of its kind's recent attempts. If it was a trial, it's a failed one. A lease that still
   has time at the start, however little, is an ordinary one.
+
+## In an incident
+- **Holding a kind.** A held kind hands out nothing, not even a trial. Submissions, reports, expiries
+  and revivals go on. An attempt that overlaps a hold is excused, even if it ends after the release,
+  and isn't one of its kind's recent attempts. A hold isn't a pause, and leaves one as it was. A trial
+  that's already out ends as usual, so it can reopen the kind, which stays held.
 
 ## Limits to plan for
 - **A good job can still wait long.** No rule can tell which jobs are good. One gets an early trial

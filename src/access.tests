@@ -21,6 +21,8 @@ const allowed: List<(Text, List<Text>, Int)> = [
   ("GET /jobs", ["olga"], 400),
   ("GET /kinds", ["olga"], 200),
   ("GET /kinds/:name", ["olga"], 200),
+  ("POST /kinds/:name/hold", ["olga"], 200),
+  ("POST /kinds/:name/release", ["olga"], 200),
   ("GET /totals", ["olga"], 200),
 ]
 

@@ -1,6 +1,6 @@
 // The callers that the scenes use, and their usual requests.
 import json
-import server/scenarios { Reply, TestClient, as_user }
+import server/scenarios { Reply, TestClient, as_user, move_clock }
 
 pub const token_settings: List<Text> = [
   "PRODUCER_TOKENS=shop:shop-0123456789abcdef,blog:blog-0123456789abcdef",
@@ -34,6 +34,10 @@ pub fn history(id: Str) -> Reply { client("olga").get("/jobs/{id}/attempts") }
 
 pub fn revive(id: Str) -> Reply { client("olga").post("/jobs/{id}/revive", "") }
 
+pub fn show_kind(kind: Str) -> Reply { client("olga").get("/kinds/{kind}") }
+pub fn hold(kind: Str) -> Reply { client("olga").post("/kinds/{kind}/hold", "") }
+pub fn release(kind: Str) -> Reply { client("olga").post("/kinds/{kind}/release", "") }
+
 // Pauses a kind that has no ready jobs, and leaves ten of its jobs parked.
 pub fn pause(kind: Str) {
   for _ in 0..10 {
@@ -46,4 +50,32 @@ pub fn pause(kind: Str) {
 
 pub fn is_paused(kind: Str) -> Bool {
   client("olga").get("/kinds/{kind}").json_at("paused") == "true"
+}
+
+// The jobs of kind "mail", which are numbered from 1 in the order that they were submitted.
+pub data Mail { ids: List<Text> }
+
+pub fn submit_mail(count: Size, max_attempts: Int = 5) -> Mail {
+  Mail { ids: List.filled_by(count, _ => submit("mail", max_attempts: max_attempts)) }
+}
+
+pub fn Mail.id(self, number: Int) -> Text { @ids[number - 1] }
+
+pub fn Mail.expect_claim(self, number: Int, lease_seconds: Int = 300) -> Reply {
+  claimed = claim_job(["mail"], lease_seconds)
+  expect @ids.find(claimed.text_at("id")) == number - 1
+  claimed
+}
+
+pub fn Mail.expect_trial(self, number: Int, lease_seconds: Int = 300) -> Reply {
+  move_clock(30s)
+  trial = @expect_claim(number, lease_seconds)
+  expect trial.json_at("lease.trial") == "true"
+  trial
+}
+
+// Fails ten jobs in a row, which pauses the kind.
+pub fn Mail.fail_ten(self, first: Int, outcome: Str = "temporary_failure") {
+  for number in first..first + 10 { _ = report(@expect_claim(number), outcome) }
+  expect is_paused("mail")
 }

@@ -27,6 +27,7 @@ pub data Lease {
   ends_at: Moment,
   permit: Permit,
   server_started_at: Moment? = none,  // when the server that granted it had started
+  holds: Int = 0,                     // how many times its kind had been held by then
 }
 
 // Returns whether the lease's time was already up when the server last started. One that was

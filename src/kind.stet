@@ -1,7 +1,7 @@
 // What's kept for each kind of job.
 import json { Json }
 import ./circuit { Circuit }
-import ./job { Stage }
+import ./job { Lease, Stage }
 
 pub data Counts is Json { waiting: Int = 0, running: Int = 0, done: Int = 0, parked: Int = 0 }
 
@@ -28,4 +28,13 @@ pub fn Counts.move(edit self, from: Stage, to: Stage) {
   @add(to, 1)
 }
 
-pub data Kind { submitted: Int = 0, counts: Counts = Counts {}, circuit: Circuit = Circuit {} }
+pub data Kind {
+  submitted: Int = 0,
+  counts: Counts = Counts {},
+  circuit: Circuit = Circuit {},
+  is_held: Bool = false,
+  holds: Int = 0,  // how many times an operator has stopped it
+}
+
+// Returns whether the kind has been held at any time since it granted this lease.
+pub fn Kind.was_held_during(self, lease: Lease) -> Bool { @is_held or @holds != lease.holds }

@@ -18,6 +18,7 @@ data ModelJob {
   failures: Int = 0,
   lease: LeaseView? = none,
   has_met_pause: Bool = false,     // during its latest attempt
+  has_met_hold: Bool = false,      // the same
   has_met_downtime: Bool = false,  // its latest lease was already over at a start
   history: List<AttemptView> = [],
 }
@@ -30,6 +31,7 @@ data ModelKind {
   trial_at: Moment? = none,
   is_newests_turn: Bool = true,
   pauses: Int = 0,
+  is_held: Bool = false,
 }
 
 type Model {
@@ -41,6 +43,7 @@ type Model {
 fn Model.hand_out(edit self, kinds: [KindName], now: Moment, ends_at: Moment) -> Int? {
   var offers = List<(Int, Moment, Int)>()
   for name in kinds {
+    if @kinds.get(name)?.is_held == true { continue }
     ready = List.filled_by(@jobs.size, at => at).filter(at => {
       @jobs[at].kind == name and @jobs[at].stage == :waiting and @jobs[at].since <= now
     })
@@ -64,6 +67,7 @@ fn Model.hand_out(edit self, kinds: [KindName], now: Moment, ends_at: Moment) ->
   attempt = job.history.size + 1
   job.lease = LeaseView { attempt, worker: "wes", started_at: now, ends_at, trial }
   job.has_met_pause = trial
+  job.has_met_hold = false
   job.has_met_downtime = false
   chosen
 }
@@ -87,11 +91,18 @@ fn Model.restart(edit self, now: Moment) {
   }
 }
 
+fn Model.set_held(edit self, name: Str, is_held: Bool) {
+  @kinds.get_or_insert(name, ModelKind {}).is_held = is_held
+  for edit job in @jobs {
+    if is_held and job.kind == name { job.has_met_hold = true }
+  }
+}
+
 fn Model.finish(edit self, at: Int, outcome: Outcome, now: Moment) {
   was = copy @jobs[at]
   edit job = @jobs[at]
   lease = job.lease.take() else panic("the job isn't running")
-  excused = was.has_met_pause or was.has_met_downtime
+  excused = was.has_met_pause or was.has_met_hold or was.has_met_downtime
   job.history.push(AttemptView {
     attempt: lease.attempt,
     worker: lease.worker,
@@ -193,6 +204,16 @@ fn step(edit state: State, edit model: Model, edit rng: random.Rng, now: Moment)
   }
 }
 
+// Takes one of the steps that an operator takes in an incident.
+fn intervene(edit state: State, edit model: Model, edit rng: random.Rng) -> Text {
+  if model.jobs.is_empty() { return "" }
+  name = copy model.jobs[rng.below(model.jobs.size)].kind
+  is_held = rng.below(5) == 0
+  _ = queue.set_held(edit state, name, is_held)
+  model.set_held(name, is_held)
+  "olga"
+}
+
 fn any_job(model: Model, stage: Stage, edit rng: random.Rng) -> Int? {
   found = List.filled_by(model.jobs.size, at => at).filter(at => model.jobs[at].stage == stage)
   if found.is_empty() { none } else { found[rng.below(found.size)] }
@@ -212,6 +233,7 @@ fn expect_same(state: State, model: Model) {
     modeled = model.kinds.get(name) else ModelKind {}
     trial = model.jobs.find_where(job => job.kind == name and job.is_trial())
     expect kind.paused == (modeled.trial_at is not none) and kind.pauses == modeled.pauses
+    expect kind.held == modeled.is_held
     expect kind.trial_job == trial.map(at => id_of(at))
     expect kind.next_trial_at == if trial is none { modeled.trial_at } else { none }
     for stage in Stage.all {
@@ -229,12 +251,17 @@ fn expect_same_histories(state: State, model: Model) {
   }
 }
 
-test "the queue agrees with the model, and keeps the store's rules" {
-  var rng = random.new(each(0..30)), state = State {}, model = Model {}, now = Moment.epoch()
+fn run_both(seed: Int, has_incidents: Bool) -> (State, Model) {
+  var rng = random.new(seed), state = State {}, model = Model {}, now = Moment.epoch()
   for _ in 0..600 {
     now += if rng.below(200) == 0 { 55m } else { [0s, 0s, 1s, 10s][rng.below(4)] }
     before = copy state
-    caller = step(edit state, edit model, edit rng, now)
+    caller = if has_incidents and rng.below(8) == 0 {
+      intervene(edit state, edit model, edit rng)
+    } else {
+      step(edit state, edit model, edit rng, now)
+    }
+
     expect_same(state, model)
 
     var tx = saved_state.fake_tx(caller, now)
@@ -243,8 +270,18 @@ test "the queue agrees with the model, and keeps the store's rules" {
   }
 
   expect_same_histories(state, model)
+  (state, model)
+}
+
+test "the queue agrees with the model, and keeps the store's rules" {
+  (state, model) = run_both(each(0..30), has_incidents: false)
 
   // A run that never paused a kind, or never let a lease run out, would have tested little.
   expect model.jobs.any(job => job.history.any(attempt => attempt.outcome == :lease_expired))
   expect state.kinds.all().values().any(kind => kind.circuit.pauses > 0)
+}
+
+test "it does so too while an operator steps in" {
+  (_, model) = run_both(each(0..20), has_incidents: true)
+  expect model.jobs.any(job => job.has_met_hold and not job.history.is_empty())
 }

@@ -7,7 +7,8 @@ import ./state { State }
 data Offer { id: Text, place: (Int, Moment, Text) }
 
 // Returns the id of the ready job with the highest priority in any of these kinds. Of equals, it's
-// the one that has been ready longest. A paused kind offers only its trial.
+// the one that has been ready longest. A paused kind offers only its trial, and a held one
+// offers nothing.
 pub fn next_job(state: State, kinds: [KindName], now: Moment) -> Text? {
   offers = kinds.filter_map(name => offer_of(state, name, now))
   best = try offers.min_by(offer => offer.place)
@@ -16,7 +17,7 @@ pub fn next_job(state: State, kinds: [KindName], now: Moment) -> Text? {
 
 fn offer_of(state: State, kind_name: Str, now: Moment) -> Offer? {
   kind = try state.kinds.get(kind_name)
-  if kind.circuit.permit(now) is none { return none }
+  if kind.is_held or kind.circuit.permit(now) is none { return none }
   (urgent_id, urgent) = try most_urgent(state, kind_name, now)
   :paused(trial_at) = kind.circuit.mode
     else return Offer { id: urgent_id, place: (-urgent.priority, ready_at(urgent), urgent_id) }

@@ -77,6 +77,7 @@ pub fn start(
   state.server_started_at = server.at
   var job = state.jobs.get(id) else panic("the job has just been picked")
   var kind = kind_of(state, job)
+  if kind.is_held { panic("a job is never picked from a kind that's held") }
   permit = kind.circuit.begin_attempt(id, now)
   job.start(Lease {
     worker,
@@ -84,6 +85,7 @@ pub fn start(
     ends_at: now + lease_time,
     permit,
     server_started_at: server.at,
+    holds: kind.holds,
   })
 
   kind.counts.move(:waiting, :running)
@@ -158,12 +160,12 @@ fn end_attempt(edit state: State, id: Str, outcome: Outcome, message: Text?, now
   :running(lease) = was.status else panic("only a running job's attempt is ended")
   var kind = kind_of(state, was)
   if was.is_trial() and kind.circuit.mode != :on_trial(id) { panic("a kind names its trial job") }
-  was_down = lease.ran_out_in_downtime(state.server_started_at)
-  is_excused = was_down or kind.circuit.excuses(lease.permit)
+  is_disrupted = lease.ran_out_in_downtime(state.server_started_at) or kind.was_held_during(lease)
+  is_excused = is_disrupted or kind.circuit.excuses(lease.permit)
   job = was.after_attempt(outcome, is_excused, now)
 
-  // Downtime says nothing about the kind, but a trial has to end before the next can go out.
-  if not was_down or was.is_trial() {
+  // Such an attempt says nothing about the kind, but a trial has to end before the next can go out.
+  if not is_disrupted or was.is_trial() {
     kind.circuit.end_attempt(lease.permit, has_failed: outcome != :success, now: now)
   }
 
@@ -196,6 +198,21 @@ pub fn revive(edit state: State, id: Str, now: Moment) -> Job {
   state.kinds.put(job.kind, kind)
   state.jobs.put(id, job)
   job
+}
+
+// Holds a kind or releases it. Doing either again changes nothing.
+pub fn set_held(edit state: State, name: Str, is_held: Bool) -> Kind {
+  claim succeeds == ((old state).kinds.row(name) is not none)
+  claim if succeeds {
+    state.kinds.row(name) == result and result.is_held == is_held
+  }
+
+  var kind = error.found(state.kinds.get(name))
+  if kind.is_held == is_held { return kind }
+  kind.is_held = is_held
+  if is_held { kind.holds += 1 }
+  state.kinds.put(name, kind)
+  kind
 }
 
 fn kind_of(state: State, job: Job) -> Kind {

@@ -106,27 +106,27 @@ test "a kind is shown in full while it's paused, on trial, reopened and paused a
     id = submit("mail")
     expect_body(olga.get("/kinds/mail"), id, """
       \{"name":"mail","submitted":11,"counts":\{"waiting":1,"running":0,"done":0,"parked":10},
-      "pauses":1,"paused":true,"next_trial_at":"09:00:30"}
+      "pauses":1,"paused":true,"held":false,"next_trial_at":"09:00:30"}
       """)
 
     move_clock(30s)
     trial = claim_job(["mail"])
     expect_body(olga.get("/kinds/mail"), id, """
       \{"name":"mail","submitted":11,"counts":\{"waiting":0,"running":1,"done":0,"parked":10},
-      "pauses":1,"paused":true,"trial_job":"ID"}
+      "pauses":1,"paused":true,"held":false,"trial_job":"ID"}
       """)
 
     _ = report(trial, "success")
     expect_body(olga.get("/kinds/mail"), id, """
       \{"name":"mail","submitted":11,"counts":\{"waiting":0,"running":0,"done":1,"parked":10},
-      "pauses":1,"paused":false}
+      "pauses":1,"paused":false,"held":false}
       """)
 
     pause("mail")
     expect_body(olga.get("/kinds"), id, """
       \{"items":[
       \{"name":"mail","submitted":21,"counts":\{"waiting":0,"running":0,"done":1,"parked":20},
-      "pauses":2,"paused":true,"next_trial_at":"09:01:00"}
+      "pauses":2,"paused":true,"held":false,"next_trial_at":"09:01:00"}
       ]}
       """)
   })

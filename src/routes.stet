@@ -21,6 +21,8 @@ pub fn add_routes(edit router: http.Router<Text>) {
   router.read("GET /jobs", list_jobs)
   router.read("GET /kinds", list_kinds)
   router.read("GET /kinds/:name", show_kind)
+  router.write("POST /kinds/:name/hold", hold)
+  router.write("POST /kinds/:name/release", release)
   router.read("GET /totals", show_totals)
 }
 
@@ -130,6 +132,18 @@ fn list_kinds(_: Operator, request: Request, paging: Paging) -> Page<KindView> {
 
 fn show_kind(_: Operator, request: Request, name: Str) -> KindView {
   database.read(request, state => views.of_kind(name, error.found(state.kinds.get(name))))
+}
+
+fn hold(operator: Operator, request: Request, name: Str) -> Response {
+  database.write(request, operator.caller, (state, _) => {
+    http.json_of(200, views.of_kind(name, queue.set_held(edit state, name, true)))
+  })
+}
+
+fn release(operator: Operator, request: Request, name: Str) -> Response {
+  database.write(request, operator.caller, (state, _) => {
+    http.json_of(200, views.of_kind(name, queue.set_held(edit state, name, false)))
+  })
 }
 
 fn show_totals(_: Operator, request: Request) -> Totals {

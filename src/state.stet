@@ -154,19 +154,53 @@ pub State is saved_state.Stored {
     kept_paused = tx.keeps_rule("only a failure pauses a kind", paused_by_failure)
     proved require kept_paused
 
-    // A trial's kind is paused already, and any other is left as it was.
     downtime_free = jobs.all_changes(before.jobs, (_, old_job, new_job) => {
       was = old_job else return true
       job = new_job else return true
-      not after.has_lapsed_while_down(was)
-        or (job.attempts_left == was.attempts_left
-          and (was.is_trial()
-            or kinds.get(was.kind)?.circuit == before.kinds.get(was.kind)?.circuit))
+      not after.has_lapsed_while_down(was) or counts_against_neither(before, after, was, job)
     })
 
     kept_downtime_free =
       tx.keeps_rule("downtime counts against neither a job nor its kind", downtime_free)
     proved require kept_downtime_free
+
+    none_from_held = jobs.all_changes(before.jobs, (_, old_job, new_job) => {
+      job = new_job else return true
+      job.stage() != :running or old_job?.stage() == :running or before.has_run_outside_holds(job)
+    })
+
+    kept_none_from_held = tx.keeps_rule("a held kind hands out no job", none_from_held)
+    proved require kept_none_from_held
+
+    hold_free = jobs.all_changes(before.jobs, (_, old_job, new_job) => {
+      was = old_job else return true
+      job = new_job else return true
+      was.stage() != :running
+        or before.has_run_outside_holds(was)
+        or counts_against_neither(before, after, was, job)
+    })
+
+    kept_hold_free = tx.keeps_rule("a hold counts against neither a job nor its kind", hold_free)
+    proved require kept_hold_free
+
+    // The two rules above find past holds by this number.
+    holds_counted = kinds.all_changes(before.kinds, (_, old_kind, new_kind) => {
+      kind = new_kind else return true
+      was = old_kind else Kind {}
+      kind.holds - was.holds == if kind.is_held and not was.is_held { 1 } else { 0 }
+    })
+
+    kept_holds = tx.keeps_rule("every hold is counted", holds_counted)
+    proved require kept_holds
+
+    hold_alone = kinds.all_changes(before.kinds, (_, old_kind, new_kind) => {
+      kind = new_kind else return true
+      was = old_kind else return not kind.is_held
+      kind.is_held == was.is_held or (kind.circuit == was.circuit and kind.counts == was.counts)
+    })
+
+    kept_hold_alone = tx.keeps_rule("a hold or a release changes nothing else", hold_alone)
+    proved require kept_hold_alone
 
     reopened_by_trial = kinds.all_changes(before.kinds, (name, old_kind, _) => {
       if not before.is_paused(name) or after.is_paused(name) { return true }
@@ -373,6 +407,12 @@ fn State.has_run_outside_pauses(self, job: Job) -> Bool {
   not @is_paused(job.kind) and @kinds.get(job.kind)?.circuit.pauses == pauses_then
 }
 
+// Returns whether the job is running, and its kind hasn't been held at any time since it started.
+fn State.has_run_outside_holds(self, job: Job) -> Bool {
+  :running(lease) = job.status else return false
+  @kinds.get(job.kind) is some(kind) and not kind.is_held and kind.holds == lease.holds
+}
+
 // Returns whether the job is running on a lease from before the server last started, whose time was
 // up by then.
 fn State.has_lapsed_while_down(self, job: Job) -> Bool {
@@ -382,5 +422,15 @@ fn State.has_lapsed_while_down(self, job: Job) -> Bool {
 }
 
 fn is_excused(before: State, after: State, running_job: Job) -> Bool {
-  not before.has_run_outside_pauses(running_job) or after.has_lapsed_while_down(running_job)
+  not before.has_run_outside_pauses(running_job)
+    or not before.has_run_outside_holds(running_job)
+    or after.has_lapsed_while_down(running_job)
+}
+
+// Returns whether the job has kept its attempts, and its kind has kept its record. A trial's kind
+// is paused already, and has no record to keep.
+fn counts_against_neither(before: State, after: State, was: Job, job: Job) -> Bool {
+  job.attempts_left == was.attempts_left
+    and (was.is_trial()
+      or after.kinds.get(was.kind)?.circuit == before.kinds.get(was.kind)?.circuit)
 }

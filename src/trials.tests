@@ -1,35 +1,13 @@
 // Scenes about which job each trial goes to.
-import server/scenarios { Reply, kill, move_clock, start, wait }
-import ./clients { claim_job, is_paused, pause, report, revive, show, submit, token_settings }
+import server/scenarios { kill, move_clock, start, wait }
+import ./clients {
+  claim_job, is_paused, pause, report, revive, show, submit, submit_mail, token_settings,
+}
 import ./main
 
 with scenarios
 
 fn with_server(scene: fn()) { scenarios.run(main.main, settings: token_settings, scene) }
-
-// The jobs of kind "mail", which are numbered from 1 in the order that they were submitted.
-data Mail { ids: List<Text> }
-
-fn submit_mail(count: Size) -> Mail { Mail { ids: List.filled_by(count, _ => submit("mail")) } }
-
-fn Mail.expect_claim(self, number: Int, lease_seconds: Int = 300) -> Reply {
-  claimed = claim_job(["mail"], lease_seconds)
-  expect @ids.find(claimed.text_at("id")) == number - 1
-  claimed
-}
-
-fn Mail.expect_trial(self, number: Int, lease_seconds: Int = 300) -> Reply {
-  move_clock(30s)
-  trial = @expect_claim(number, lease_seconds)
-  expect trial.json_at("lease.trial") == "true"
-  trial
-}
-
-// Fails ten jobs in a row, which pauses the kind.
-fn Mail.fail_ten(self, first: Int, outcome: Str = "temporary_failure") {
-  for number in first..first + 10 { _ = report(@expect_claim(number), outcome) }
-  expect is_paused("mail")
-}
 
 test "a good job doesn't wait behind a backlog of hopeless ones" {
   with_server(() => {

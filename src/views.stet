@@ -80,6 +80,7 @@ pub data KindView is Json {
   counts: Counts,
   pauses: Int,
   paused: Bool = true,
+  held: Bool,
   next_trial_at: Moment? = none,
   trial_job: Text? = none,
 }
@@ -90,6 +91,7 @@ pub fn of_kind(name: Str, kind: Kind) -> KindView {
     submitted: kind.submitted,
     counts: kind.counts,
     pauses: kind.circuit.pauses,
+    held: kind.is_held,
   }
 
   match kind.circuit.mode {
