@@ -35,6 +35,7 @@ it.
 | `PUT /jobs/ID/attempts/N` | its worker | Reports an `outcome` of `success`, `temporary_failure` or `permanent_failure`, with an optional `message`. N is the claim's `lease.attempt` |
 | `GET /jobs/ID/attempts` | operator | Lists the attempts that have ended |
 | `GET /jobs?state=S&kind=K` | operator | Lists the jobs that are `waiting`, `running`, `done` or `parked`. `kind` is optional |
+| `POST /jobs/ID/park` | operator | Parks a waiting or running job. Any other gets 409 `not_parkable` |
 | `POST /jobs/ID/revive` | operator | Puts a parked job back in line, with all of its attempts |
 | `GET /kinds`, `GET /kinds/K` | operator | Shows a kind's counts, whether it's paused or held, and its trial |
 | `POST /kinds/K/hold`, `POST /kinds/K/release` | operator | Stops a kind from handing out jobs, or lets it go on. Either may be repeated |
@@ -74,6 +75,13 @@ report or by their lease running out, for as long as the store's reserve lasts. 
   and revivals go on. An attempt that overlaps a hold is excused, even if it ends after the release,
   and isn't one of its kind's recent attempts. A hold isn't a pause, and leaves one as it was. A trial
   that's already out ends as usual, so it can reopen the kind, which stays held.
+- **Parking a job.** It keeps its `attempts_left`, its `parked_for` is `operator`, and it's revived
+  like any other. A waiting job's history gets no row.
+- **Parking a running job ends its lease early.** The attempt gets an excused row with the outcome
+  `stopped`, and its worker's report gets 409 `attempt_ended`. It isn't one of the kind's recent
+  attempts, but a stopped trial is a failed one, so this frees a kind whose trial worker has died.
+  Nothing tells the worker. As after an expiry, the job no longer counts as out, though its worker may
+  still be busy. So the next trial, or the same job once it's revived, can run alongside it.
 
 ## Limits to plan for
 - **A good job can still wait long.** No rule can tell which jobs are good. One gets an early trial

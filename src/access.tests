@@ -18,6 +18,7 @@ const allowed: List<(Text, List<Text>, Int)> = [
   ("PUT /jobs/:id/attempts/:attempt", ["wes"], 400),
   ("GET /jobs/:id/attempts", ["olga"], 200),
   ("POST /jobs/:id/revive", ["olga"], 409),
+  ("POST /jobs/:id/park", ["olga"], 200),
   ("GET /jobs", ["olga"], 400),
   ("GET /kinds", ["olga"], 200),
   ("GET /kinds/:name", ["olga"], 200),

@@ -32,6 +32,7 @@ pub fn report(claimed: Reply, outcome: Str, worker: Str = "wes") -> Reply {
 pub fn show(id: Str) -> Reply { client("olga").get("/jobs/{id}") }
 pub fn history(id: Str) -> Reply { client("olga").get("/jobs/{id}/attempts") }
 
+pub fn park(id: Str) -> Reply { client("olga").post("/jobs/{id}/park", "") }
 pub fn revive(id: Str) -> Reply { client("olga").post("/jobs/{id}/revive", "") }
 
 pub fn show_kind(kind: Str) -> Reply { client("olga").get("/kinds/{kind}") }

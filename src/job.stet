@@ -38,8 +38,8 @@ pub fn Lease.ran_out_in_downtime(self, server_started_at: Moment?) -> Bool {
   @ends_at <= started_at and @server_started_at != started_at
 }
 
-pub type Outcome = success | temporary_failure | permanent_failure | lease_expired
-pub type ParkedFor = too_many_failures | permanent_failure
+pub type Outcome = success | temporary_failure | permanent_failure | lease_expired | stopped
+pub type ParkedFor = too_many_failures | permanent_failure | operator
 
 pub type Status = waiting(ready_at: Moment) | running(Lease) | done | parked(ParkedFor)
 
@@ -91,6 +91,7 @@ pub fn Job.after_attempt(self, outcome: Outcome, is_excused: Bool, now: Moment) 
   spec may_retry = outcome is :temporary_failure | :lease_expired
   claim (result.status == :done) == (outcome == :success)
   claim if outcome == :permanent_failure { result.status == :parked(:permanent_failure) }
+  claim if outcome == :stopped { result.status == :parked(:operator) }
   claim result.attempts_left
     == @attempts_left - if outcome != :success and not is_excused { 1 } else { 0 }
   claim if may_retry and result.attempts_left == 0 { result.status == :parked(:too_many_failures) }
@@ -110,6 +111,7 @@ pub fn Job.after_attempt(self, outcome: Outcome, is_excused: Bool, now: Moment) 
   status: Status = match outcome {
     :success => :done
     :permanent_failure => :parked(:permanent_failure)
+    :stopped => :parked(:operator)
     :temporary_failure | :lease_expired if attempts_left == 0 => :parked(:too_many_failures)
     :temporary_failure | :lease_expired =>
       :waiting(now + retry_delay(@max_attempts - @attempts_left))

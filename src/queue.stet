@@ -160,7 +160,9 @@ fn end_attempt(edit state: State, id: Str, outcome: Outcome, message: Text?, now
   :running(lease) = was.status else panic("only a running job's attempt is ended")
   var kind = kind_of(state, was)
   if was.is_trial() and kind.circuit.mode != :on_trial(id) { panic("a kind names its trial job") }
-  is_disrupted = lease.ran_out_in_downtime(state.server_started_at) or kind.was_held_during(lease)
+  is_disrupted = outcome == :stopped
+    or lease.ran_out_in_downtime(state.server_started_at)
+    or kind.was_held_during(lease)
   is_excused = is_disrupted or kind.circuit.excuses(lease.permit)
   job = was.after_attempt(outcome, is_excused, now)
 
@@ -180,6 +182,27 @@ fn end_attempt(edit state: State, id: Str, outcome: Outcome, message: Text?, now
     is_excused,
   })
 
+  job
+}
+
+// Sets a job aside for an operator. If it's running, its attempt ends at once.
+pub fn park(edit state: State, id: Str, now: Moment) -> Job {
+  claim succeeds == ((old state).jobs.row(id)?.status is some(:waiting(_) | :running(_)))
+  claim if succeeds {
+    state.jobs.row(id) == result and result.status == :parked(:operator)
+  }
+
+  was = error.found(state.jobs.get(id))
+  if was.status is :running(_) { return end_attempt(edit state, id, :stopped, none, now) }
+  if was.status is not :waiting(_) {
+    fail error.conflict("Only a waiting or running job can be parked.", code: "not_parkable")
+  }
+
+  var kind = kind_of(state, was)
+  job = Job { ..was, status: :parked(:operator) }
+  kind.counts.move(:waiting, :parked)
+  state.kinds.put(job.kind, kind)
+  state.jobs.put(id, job)
   job
 }
 

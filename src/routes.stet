@@ -17,6 +17,7 @@ pub fn add_routes(edit router: http.Router<Text>) {
   router.write("POST /claims", claim_job)
   router.write("PUT /jobs/:id/attempts/:attempt", report)
   router.read("GET /jobs/:id/attempts", list_attempts)
+  router.write("POST /jobs/:id/park", park)
   router.write("POST /jobs/:id/revive", revive)
   router.read("GET /jobs", list_jobs)
   router.read("GET /kinds", list_kinds)
@@ -72,7 +73,8 @@ fn check_still_leased(request: Request, first_reply: Response) {
 }
 
 type Reportable = Outcome
-  where it != :lease_expired, "must be success, temporary_failure or permanent_failure"
+  where it is :success | :temporary_failure | :permanent_failure,
+    "must be success, temporary_failure or permanent_failure"
 
 data Ending is Json { outcome: Reportable, message: Text? }
 
@@ -81,6 +83,12 @@ fn report(worker: Worker, request: Request, id: Str, attempt: Int, ending: Endin
     tx.allow_when_full()  // The work has been done, and would be done again if this were refused.
     sent = Report { worker: tx.user_id, attempt, outcome: ending.outcome, message: ending.message }
     http.json_of(200, views.of_job(id, queue.report(edit state, id, sent, tx.now)))
+  })
+}
+
+fn park(operator: Operator, request: Request, id: Str) -> Response {
+  database.write(request, operator.caller, (state, tx) => {
+    http.json_of(200, views.of_job(id, queue.park(edit state, id, tx.now)))
   })
 }
 

@@ -1,6 +1,7 @@
 // The stored data, and the rules that every change to it has to follow.
 import server/saved_state { Tx }
 import server/store
+import ./access { Role }
 import ./job { Attempt, Job, Outcome, Stage, Status }
 import ./kind { Kind }
 import ./soundness { is_sound }
@@ -202,6 +203,29 @@ pub State is saved_state.Stored {
     kept_hold_alone = tx.keeps_rule("a hold or a release changes nothing else", hold_alone)
     proved require kept_hold_alone
 
+    parking_free = jobs.all_changes(before.jobs, (_, old_job, new_job) => {
+      was = old_job else return true
+      job = new_job else return true
+      not is_set_aside(was, job)
+        or (counts_against_neither(before, after, was, job)
+          and after.is_paused(was.kind) == before.is_paused(was.kind))
+    })
+
+    kept_parking_free = tx.keeps_rule(
+      "parking by an operator counts against neither a job nor its kind",
+      parking_free,
+    )
+    proved require kept_parking_free
+
+    // A proof doesn't know a caller's role, so this rule is only checked.
+    parked_by_operator = jobs.all_changes(before.jobs, (_, old_job, new_job) => {
+      was = old_job else return true
+      job = new_job else return true
+      not is_set_aside(was, job) or tx.role == Int(Role.operator)
+    })
+
+    tx.guard_rule("only an operator sets a job aside", parked_by_operator)
+
     reopened_by_trial = kinds.all_changes(before.kinds, (name, old_kind, _) => {
       if not before.is_paused(name) or after.is_paused(name) { return true }
       some(:on_trial(id)) = old_kind?.circuit.mode else return false
@@ -260,7 +284,7 @@ pub State is saved_state.Stored {
       job = new_job else return true
       was = old_job else return job.attempts_left == job.max_attempts
       job.attempts_left == match (was.stage(), job.stage()) {
-        (:running, :waiting | :parked) if not is_excused(before, after, was) =>
+        (:running, :waiting | :parked) if not is_excused(before, after, was, job) =>
           was.attempts_left - 1
         (:parked, :waiting) => job.max_attempts
         else => was.attempts_left
@@ -313,7 +337,7 @@ pub State is saved_state.Stored {
       was.status == :running(attempt.lease)
         and number == was.attempts
         and attempt.ended_at == tx.now
-        and attempt.is_excused == is_excused(before, after, was)
+        and attempt.is_excused == is_excused(before, after, was, job)
         and can_lead_to(attempt.outcome, job.status)
     })
 
@@ -332,12 +356,13 @@ pub State is saved_state.Stored {
     // By the two rules on the history, a lease can't end without a new row there.
     leases_honored = history.all_changes(before.history, (_, _, new_attempt) => {
       attempt = new_attempt else return true
+      if attempt.outcome == :stopped { return true }  // Its job is set aside, so by an operator.
       if attempt.outcome == :lease_expired { return tx.now >= attempt.lease.ends_at }
       tx.now < attempt.lease.ends_at and tx.user_id == attempt.lease.worker
     })
 
     kept_leases = tx.keeps_rule(
-      "a lease lasts until its worker reports or its time is up",
+      "a lease lasts until its worker reports, its time is up or its job is parked",
       leases_granted and leases_honored,
     )
     proved require kept_leases
@@ -364,8 +389,9 @@ inline fn counts_follow(before: State, after: State, stage: Stage) -> Bool {
 fn is_one_step(was: Job, job: Job, now: Moment) -> Bool {
   match (was.status, job.status) {
     (:waiting(ready_at), :running(_)) => ready_at <= now and job.attempts == was.attempts + 1
-    (:running(_), :waiting(_) | :done | :parked(_)) | (:parked(_), :waiting(_)) =>
-      job.attempts == was.attempts
+    (:running(_), :waiting(_) | :done | :parked(_))
+      | (:waiting(_), :parked(:operator))
+      | (:parked(_), :waiting(_)) => job.attempts == was.attempts
     else => job == was
   }
 }
@@ -388,6 +414,7 @@ table promised_delay(attempts_used: Int) -> Duration {
 table can_lead_to(outcome: Outcome, status: Status) -> Bool {
   :success                             | :done                       => true
   :permanent_failure                   | :parked(:permanent_failure) => true
+  :stopped                             | :parked(:operator)          => true
   :temporary_failure or :lease_expired | :waiting(_) or :parked(:too_many_failures) => true
   _                                    | _                           => false
 }
@@ -421,10 +448,15 @@ fn State.has_lapsed_while_down(self, job: Job) -> Bool {
   lease.server_started_at != started_at and lease.ends_at <= started_at
 }
 
-fn is_excused(before: State, after: State, running_job: Job) -> Bool {
+fn is_excused(before: State, after: State, running_job: Job, job: Job) -> Bool {
   not before.has_run_outside_pauses(running_job)
     or not before.has_run_outside_holds(running_job)
     or after.has_lapsed_while_down(running_job)
+    or is_set_aside(running_job, job)
+}
+
+fn is_set_aside(was: Job, job: Job) -> Bool {
+  was.status != :parked(:operator) and job.status == :parked(:operator)
 }
 
 // Returns whether the job has kept its attempts, and its kind has kept its record. A trial's kind
