@@ -3,6 +3,7 @@ import error
 import json
 import random
 import server/saved_state
+import ./access { Role }
 import ./job { KindName, MaxAttempts, Outcome, Priority, Stage }
 import ./picking
 import ./queue { NewJob, Report, ServerStart }
@@ -98,11 +99,15 @@ fn Model.set_held(edit self, name: Str, is_held: Bool) {
   }
 }
 
+fn Model.park(edit self, at: Int, now: Moment) {
+  if @jobs[at].stage == :running { @finish(at, :stopped, now) } else { @jobs[at].stage = :parked }
+}
+
 fn Model.finish(edit self, at: Int, outcome: Outcome, now: Moment) {
   was = copy @jobs[at]
   edit job = @jobs[at]
   lease = job.lease.take() else panic("the job isn't running")
-  excused = was.has_met_pause or was.has_met_hold or was.has_met_downtime
+  excused = was.has_met_pause or was.has_met_hold or was.has_met_downtime or outcome == :stopped
   job.history.push(AttemptView {
     attempt: lease.attempt,
     worker: lease.worker,
@@ -118,7 +123,7 @@ fn Model.finish(edit self, at: Int, outcome: Outcome, now: Moment) {
   job.since = now + Duration.from_seconds(min(10 * 2.pow(was.failures), 3600))
   job.stage = if outcome == :success {
     :done
-  } else if outcome == :permanent_failure or job.failures == job.allowed {
+  } else if outcome is :permanent_failure | :stopped or job.failures == job.allowed {
     :parked
   } else {
     :waiting
@@ -205,8 +210,16 @@ fn step(edit state: State, edit model: Model, edit rng: random.Rng, now: Moment)
 }
 
 // Takes one of the steps that an operator takes in an incident.
-fn intervene(edit state: State, edit model: Model, edit rng: random.Rng) -> Text {
+fn intervene(edit state: State, edit model: Model, edit rng: random.Rng, now: Moment) -> Text {
   if model.jobs.is_empty() { return "" }
+  if rng.below(3) == 0 {
+    at = any_job(model, if rng.below(2) == 0 { :waiting } else { :running }, edit rng)
+      else return ""
+    _ = queue.park(edit state, id_of(at), now)
+    model.park(at, now)
+    return "olga"
+  }
+
   name = copy model.jobs[rng.below(model.jobs.size)].kind
   is_held = rng.below(5) == 0
   _ = queue.set_held(edit state, name, is_held)
@@ -257,14 +270,14 @@ fn run_both(seed: Int, has_incidents: Bool) -> (State, Model) {
     now += if rng.below(200) == 0 { 55m } else { [0s, 0s, 1s, 10s][rng.below(4)] }
     before = copy state
     caller = if has_incidents and rng.below(8) == 0 {
-      intervene(edit state, edit model, edit rng)
+      intervene(edit state, edit model, edit rng, now)
     } else {
       step(edit state, edit model, edit rng, now)
     }
 
     expect_same(state, model)
 
-    var tx = saved_state.fake_tx(caller, now)
+    var tx = saved_state.fake_tx(caller, now, if caller == "olga" { Int(Role.operator) } else { 0 })
     saved_state.run_rules(before, state, edit tx)
     expect tx.broken_rule is none
   }
@@ -284,4 +297,5 @@ test "the queue agrees with the model, and keeps the store's rules" {
 test "it does so too while an operator steps in" {
   (_, model) = run_both(each(0..20), has_incidents: true)
   expect model.jobs.any(job => job.has_met_hold and not job.history.is_empty())
+  expect model.jobs.any(job => job.history.any(attempt => attempt.outcome == :stopped))
 }

@@ -40,12 +40,21 @@ fn offer_of(state: State, kind_name: Str, now: Moment) -> Offer? {
   Offer { id, place: (-urgent.priority, max(trial_at, ready_at(oldest)), oldest_id) }
 }
 
-// An untried job is ready from when it was submitted, so this only passes any over if the clock has
-// been set back. Jobs from the same moment are in the order of their ids, and so of their arrival.
+// An untried job is ready from when it was submitted or revived, so this only passes any over if
+// the clock has been set back. Jobs from the same moment are in the order of their ids, and so of
+// their arrival.
 fn newest_untried(state: State, kind_name: Str, now: Moment) -> Text? {
   ready = state.jobs.all_by(it => it.untried).under(kind_name).through((kind_name, now))
-  ids = ready.reversed().limit(1).keys()
-  ids.first()
+  var newest = ready.reversed().limit(1).map(row => (row.walk_key().1, row.key()))
+  for row in state.jobs.all_by(it => it.revived_untried).under(kind_name).reversed() {
+    (_, submitted_at, id, revived_at) = row.walk_key()
+    if revived_at > now { continue }
+    newest.push((submitted_at, id))
+    break
+  }
+
+  (_, id) = try newest.max()
+  id
 }
 
 // If the first job at a priority is still waiting out a delay, then so are the rest. So this reads

@@ -26,17 +26,24 @@ pub data JobIndexes {
   by_urgency: store.Index<(Text, Int, Moment)>,
   by_age: store.Index<(Text, Moment)>,   // waiting jobs, by kind and then by when they're ready
   untried: store.Index<(Text, Moment)>,  // the same, for those that have never been attempted
-  by_stage: store.Index<(Text, Text)>,   // the stage's name, and the kind
+  // Those are ready from when they were submitted. These are the ones that were revived instead, by
+  // kind, time of submission and id. The key also says when each is ready.
+  revived_untried: store.Index<(Text, Moment, Text, Moment)>,
+  by_stage: store.Index<(Text, Text)>,  // the stage's name, and the kind
   lease_ends: store.Due,
 }
 
 pub JobIndexes is store.Indexes<Text, Job> {
-  fn add_keys(edit self, _id: Text, job: Job) {
+  fn add_keys(edit self, id: Text, job: Job) {
     @by_stage.add((job.stage().name, job.kind))
     if job.status is :waiting(ready_at) {
       @by_urgency.add((job.kind, -job.priority, ready_at))
       @by_age.add((job.kind, ready_at))
-      if job.attempts == 0 { @untried.add((job.kind, ready_at)) }
+      if job.attempts == 0 and ready_at == job.submitted_at {
+        @untried.add((job.kind, ready_at))
+      } else if job.attempts == 0 {
+        @revived_untried.add((job.kind, job.submitted_at, id, ready_at))
+      }
     }
 
     if job.status is :running(lease) { @lease_ends.add(lease.ends_at) }

@@ -1,7 +1,8 @@
 // Scenes about which job each trial goes to.
 import server/scenarios { kill, move_clock, start, wait }
 import ./clients {
-  claim_job, is_paused, pause, report, revive, show, submit, submit_mail, token_settings,
+  claim_job, history, is_paused, park, pause, report, revive, show, submit, submit_mail,
+  token_settings,
 }
 import ./main
 
@@ -79,6 +80,33 @@ test "a revived job has been attempted" {
     _ = revive(mail.ids[2])
     _ = report(mail.expect_trial(1), "temporary_failure")
     _ = mail.expect_trial(2)
+  })
+}
+
+test "a job that was parked before it ever ran is untried, and goes by when it was submitted" {
+  with_server(() => {
+    mail = submit_mail(13)
+    for number in [12, 13] {
+      _ = park(mail.id(number))
+      expect history(mail.id(number)).int_at("items.size") == 0
+    }
+
+    mail.fail_ten(1)
+    _ = revive(mail.id(13))
+    move_clock(1s)
+    _ = revive(mail.id(12))
+    _ = mail.expect_trial(13)
+  })
+}
+
+test "a revival doesn't make an untried job the newest" {
+  with_server(() => {
+    pause("mail")
+    mail = submit_mail(3)
+    _ = park(mail.id(2))
+    move_clock(1s)
+    _ = revive(mail.id(2))
+    _ = mail.expect_trial(3)
   })
 }
 
