@@ -39,6 +39,7 @@ it.
 | `POST /jobs/ID/revive` | operator | Puts a parked job back in line, with all of its attempts |
 | `GET /kinds`, `GET /kinds/K` | operator | Shows a kind's counts, whether it's paused or held, and its trial |
 | `POST /kinds/K/hold`, `POST /kinds/K/release` | operator | Stops a kind from handing out jobs, or lets it go on. Either may be repeated |
+| `POST /kinds/K/park`, `POST /kinds/K/revive` | operator | Parks the kind's waiting jobs, or revives its parked ones, that match a filter (In an incident, below) |
 | `GET /totals` | operator | Shows the counts over all kinds |
 | `GET /healthz` | anyone | Says whether the server is up |
 
@@ -82,6 +83,21 @@ report or by their lease running out, for as long as the store's reserve lasts. 
   attempts, but a stopped trial is a failed one, so this frees a kind whose trial worker has died.
   Nothing tells the worker. As after an expiry, the job no longer counts as out, though its worker may
   still be busy. So the next trial, or the same job once it's revived, can run alongside it.
+- **Many jobs at once.** `POST /kinds/K/park` parks waiting jobs, ready or not, and leaves running
+  ones alone. `POST /kinds/K/revive` revives parked ones. A call changes at most 1,000, the earliest
+  submitted first, and all of them or none. It replies `{"changed":N,"more":B}`, where `more` says
+  whether others still match. Sent again with its `Idempotency-Key`, it changes nothing more.
+
+The body of a call for many jobs is an object of filters. A job has to match them all, so `{}` matches
+every one. An unknown field, a bad value or a `null` gets 400.
+
+| Filter | Matches a job |
+|-|-|
+| `producer` | that this producer submitted |
+| `submitted_from` | submitted at or after this time, which is written as in replies |
+| `submitted_before` | submitted before this time |
+| `min_attempts` | whose `attempts` is at least this whole number, 0 or more |
+| `parked_for` (revive only) | parked for `operator`, `too_many_failures` or `permanent_failure` |
 
 ## Limits to plan for
 - **A good job can still wait long.** No rule can tell which jobs are good. One gets an early trial

@@ -24,6 +24,8 @@ const allowed: List<(Text, List<Text>, Int)> = [
   ("GET /kinds/:name", ["olga"], 200),
   ("POST /kinds/:name/hold", ["olga"], 200),
   ("POST /kinds/:name/release", ["olga"], 200),
+  ("POST /kinds/:name/park", ["olga"], 400),
+  ("POST /kinds/:name/revive", ["olga"], 400),
   ("GET /totals", ["olga"], 200),
 ]
 

@@ -39,6 +39,9 @@ pub fn show_kind(kind: Str) -> Reply { client("olga").get("/kinds/{kind}") }
 pub fn hold(kind: Str) -> Reply { client("olga").post("/kinds/{kind}/hold", "") }
 pub fn release(kind: Str) -> Reply { client("olga").post("/kinds/{kind}/release", "") }
 
+pub fn park_many(filter: Str) -> Reply { client("olga").post("/kinds/mail/park", filter) }
+pub fn revive_many(filter: Str) -> Reply { client("olga").post("/kinds/mail/revive", filter) }
+
 // Pauses a kind that has no ready jobs, and leaves ten of its jobs parked.
 pub fn pause(kind: Str) {
   for _ in 0..10 {

@@ -72,6 +72,15 @@ pub fn Job.stage(self) -> Stage {
   }
 }
 
+// What an operator can pick jobs by, besides when they were submitted. `parked_for` is the reason's
+// name, or "" if the job isn't parked.
+pub data Traits is Ordered { producer: Text, attempts: Int, parked_for: Text }
+
+pub fn Job.traits(self) -> Traits {
+  parked_for = if @status is :parked(reason) { reason.name } else { "" }
+  Traits { producer: @producer, attempts: @attempts, parked_for }
+}
+
 pub fn Job.is_trial(self) -> Bool { @status is :running(lease) and lease.permit == :trial }
 
 pub fn Job.is_ready(self, now: Moment) -> Bool { @status is :waiting(ready_at) and ready_at <= now }

@@ -5,6 +5,7 @@ import settings
 import server/http { Created, Reply, Request, Response }
 import server/verbs { Verbs }
 import ./access { Operator, Producer, Reader, Worker }
+import ./batches { Filter }
 import ./job { KindName, Outcome, Stage }
 import ./picking
 import ./queue { NewJob, Report, ServerStart }
@@ -25,6 +26,12 @@ pub fn add_routes(edit router: http.Router<Text>) {
   router.write("POST /kinds/:name/hold", hold)
   router.write("POST /kinds/:name/release", release)
   router.read("GET /totals", show_totals)
+
+  // A full batch takes about 150 ms, which is too near the usual limit for a slower machine.
+  router.with(http.Options { cpu: 1s }, group => {
+    group.write("POST /kinds/:name/park", park_many)
+    group.write("POST /kinds/:name/revive", revive_many)
+  })
 }
 
 fn submit(producer: Producer, request: Request, new: NewJob) -> Response {
@@ -151,6 +158,19 @@ fn hold(operator: Operator, request: Request, name: Str) -> Response {
 fn release(operator: Operator, request: Request, name: Str) -> Response {
   database.write(request, operator.caller, (state, _) => {
     http.json_of(200, views.of_kind(name, queue.set_held(edit state, name, false)))
+  })
+}
+
+fn park_many(operator: Operator, request: Request, name: Str, filter: Filter) -> Response {
+  if filter.parked_for is not none { fail error.bad_request("parked_for is only for reviving") }
+  database.write(request, operator.caller, (state, tx) => {
+    http.json_of(200, batches.apply(edit state, :park, name, filter, tx.now))
+  })
+}
+
+fn revive_many(operator: Operator, request: Request, name: Str, filter: Filter) -> Response {
+  database.write(request, operator.caller, (state, tx) => {
+    http.json_of(200, batches.apply(edit state, :revive, name, filter, tx.now))
   })
 }
 

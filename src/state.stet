@@ -2,7 +2,7 @@
 import server/saved_state { Tx }
 import server/store
 import ./access { Role }
-import ./job { Attempt, Job, Outcome, Stage, Status }
+import ./job { Attempt, Job, Outcome, Stage, Status, Traits }
 import ./kind { Kind }
 import ./soundness { is_sound }
 
@@ -21,6 +21,9 @@ pub State is store.Tables
 
 pub const database = saved_state.Database<State>.new()
 
+// A job's kind, its stage's name, its traits, when it was submitted and its id.
+pub type TraitsKey = (Text, Text, Traits, Moment, Text)
+
 pub data JobIndexes {
   // Waiting jobs, by kind, then by negated priority, and then by when they're ready.
   by_urgency: store.Index<(Text, Int, Moment)>,
@@ -30,6 +33,7 @@ pub data JobIndexes {
   // kind, time of submission and id. The key also says when each is ready.
   revived_untried: store.Index<(Text, Moment, Text, Moment)>,
   by_stage: store.Index<(Text, Text)>,  // the stage's name, and the kind
+  by_traits: store.Index<TraitsKey>,    // waiting and parked jobs
   lease_ends: store.Due,
 }
 
@@ -44,6 +48,10 @@ pub JobIndexes is store.Indexes<Text, Job> {
       } else if job.attempts == 0 {
         @revived_untried.add((job.kind, job.submitted_at, id, ready_at))
       }
+    }
+
+    if job.status is :waiting(_) | :parked(_) {
+      @by_traits.add((job.kind, job.stage().name, job.traits(), job.submitted_at, id))
     }
 
     if job.status is :running(lease) { @lease_ends.add(lease.ends_at) }

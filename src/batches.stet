@@ -1,0 +1,117 @@
+// Parks or revives many jobs of one kind, in one change.
+import error
+import json { Json }
+import ./job { Job, ParkedFor, Stage, Traits }
+import ./queue
+import ./state { State, TraitsKey }
+
+const most_jobs = 1_000
+
+pub type AttemptCount = Int where it >= 0
+
+// A job has to match all of the fields that are given.
+pub data Filter {
+  producer: Text? = none,
+  submitted_from: Moment? = none,
+  submitted_before: Moment? = none,
+  min_attempts: AttemptCount? = none,
+  parked_for: ParkedFor? = none,
+}
+
+// A null is refused, since a script's unset variable would otherwise match every job.
+pub Filter is Json { null_is_none = false }
+
+fn Filter.allows(self, traits: Traits) -> Bool {
+  if @producer is some(producer) and traits.producer != producer { return false }
+  if @min_attempts is some(fewest) and traits.attempts < fewest { return false }
+  if @parked_for is some(reason) and traits.parked_for != reason.name { return false }
+  true
+}
+
+fn Filter.matches(self, job: Job) -> Bool {
+  if @submitted_from is some(time) and job.submitted_at < time { return false }
+  if @submitted_before is some(time) and job.submitted_at >= time { return false }
+  @allows(job.traits())
+}
+
+pub table Action | takes_from: Stage {
+  park           | :waiting
+  revive         | :parked
+}
+
+// `more` says whether other jobs still match.
+pub data Batch is Json { changed: Int, more: Bool }
+
+pub fn apply(edit state: State, action: Action, kind: Str, filter: Filter, now: Moment) -> Batch {
+  if not state.kinds.has(kind) { fail error.not_found() }
+  found = earliest_matches(state, kind, action.takes_from, filter, most_jobs + 1)
+  ids = found.first_items(most_jobs)
+  for id in ids {
+    job = state.jobs.get(id) else panic("a job in an index is there")
+    if job.kind != kind or job.stage() != action.takes_from or not filter.matches(job) {
+      panic("a job is as its index says")
+    }
+
+    _ = match action {
+      :park => queue.park(edit state, id, now)
+      :revive => queue.revive(edit state, id, now)
+    }
+  }
+
+  Batch { changed: ids.size, more: found.size > most_jobs }
+}
+
+// Claims wait while this runs, so it can't pass over each job that doesn't match. Jobs with the
+// same traits form a line in the index, in the order of their submission. This merges the lines
+// that match, which takes two lookups for each line and one for each job that's returned.
+fn earliest_matches(
+  state: State,
+  kind: Str,
+  stage: Stage,
+  filter: Filter,
+  limit: Int,
+) -> List<Text> {
+  lines = traits_in_use(state, kind, stage).filter(traits => filter.allows(traits))
+  firsts = lines.filter_map(traits => next_in_line(state, (kind, stage.name, traits), filter, none))
+  var heads = Heap.of(firsts, is_earlier), ids = List<Text>()
+  while ids.size < limit {
+    head = heads.pop(is_earlier) else break
+    (_, _, traits, _, id) = head
+    ids.push(id)
+    if next_in_line(state, (kind, stage.name, traits), filter, head) is some(next) {
+      heads.push(next, is_earlier)
+    }
+  }
+
+  ids
+}
+
+fn is_earlier(key: TraitsKey, other: TraitsKey) -> Bool {
+  (key.3, key.4[..]) < (other.3, other.4[..])
+}
+
+fn traits_in_use(state: State, kind: Str, stage: Stage) -> List<Traits> {
+  var found = List<Traits>()
+  loop {
+    var rest = state.jobs.all_by(it => it.by_traits).under((kind, stage.name))
+    if found.last() is some(last) { rest = rest.after((kind, stage.name, last)) }
+    next = rest.limit(1).map(row => row.walk_key().2)
+    found.push(next.first() else return found)
+  }
+}
+
+// Returns the line's first job after `last` that was submitted within the filter's times.
+fn next_in_line(
+  state: State,
+  line: (Text, Text, Traits),
+  filter: Filter,
+  last: TraitsKey?,
+) -> TraitsKey? {
+  (kind, stage, traits) = line
+  var rest = state.jobs.all_by(it => it.by_traits).under(line)
+  if filter.submitted_from is some(time) { rest = rest.from((kind, stage, traits, time)) }
+  if filter.submitted_before is some(time) { rest = rest.before((kind, stage, traits, time)) }
+  if last is some(key) { rest = rest.after(key) }
+  keys = rest.limit(1).map(row => row.walk_key())
+  keys.first()
+}
