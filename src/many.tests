@@ -2,8 +2,8 @@
 import json
 import server/scenarios { kill, move_clock, start }
 import ./clients {
-  Mail, client, hold, park_many, report, revive_many, show, show_kind, submit, submit_mail,
-  token_settings,
+  Mail, claim_job, client, hold, park_many, pause, report, revive_many, show, show_kind, submit,
+  submit_mail, token_settings,
 }
 import ./main
 
@@ -97,5 +97,25 @@ test "an empty filter matches all of a kind's jobs, even during a hold, and no o
     _ = hold("mail")
     expect park_many("\{}").int_at("changed") == 2 and show(other).text_at("state") == "waiting"
     expect revive_many("\{}").int_at("changed") == 2
+  })
+}
+
+test "jobs that are revived together go out by when they were submitted, whatever the clock did" {
+  with_server(() => {
+    is_paused = each(false, true)
+    later = submit("mail")
+    move_clock(-1h)
+    earlier = submit("mail")
+    move_clock(2h)
+    _ = park_many("\{}")
+    if is_paused {
+      pause("mail")
+      _ = report(submit_mail(1).expect_trial(1), "permanent_failure")
+    }
+
+    expect revive_many(`{"parked_for":"operator"}`).int_at("changed") == 2
+    move_clock(30s)
+    expect claim_job(["mail"]).text_at("id") == earlier
+    if not is_paused { expect claim_job(["mail"]).text_at("id") == later }
   })
 }

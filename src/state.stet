@@ -25,12 +25,14 @@ pub const database = saved_state.Database<State>.new()
 pub type TraitsKey = (Text, Text, Traits, Moment, Text)
 
 pub data JobIndexes {
-  // Waiting jobs, by kind, then by negated priority, and then by when they're ready.
-  by_urgency: store.Index<(Text, Int, Moment)>,
-  by_age: store.Index<(Text, Moment)>,   // waiting jobs, by kind and then by when they're ready
-  untried: store.Index<(Text, Moment)>,  // the same, for those that have never been attempted
-  // Those are ready from when they were submitted. These are the ones that were revived instead, by
-  // kind, time of submission and id. The key also says when each is ready.
+  // Waiting jobs, by kind, then by negated priority, then by when they're ready, and then by when
+  // they were submitted, which orders those that were revived together.
+  by_urgency: store.Index<(Text, Int, Moment, Moment)>,
+  by_age: store.Index<(Text, Moment, Moment)>,  // the same, without the priority
+  // Jobs that have never been attempted and are ready from their submission, by kind and that time.
+  untried: store.Index<(Text, Moment)>,
+  // Those that are ready from a revival instead, by kind, time of submission and id. The key also
+  // says when each is ready.
   revived_untried: store.Index<(Text, Moment, Text, Moment)>,
   by_stage: store.Index<(Text, Text)>,  // the stage's name, and the kind
   by_traits: store.Index<TraitsKey>,    // waiting and parked jobs
@@ -41,8 +43,8 @@ pub JobIndexes is store.Indexes<Text, Job> {
   fn add_keys(edit self, id: Text, job: Job) {
     @by_stage.add((job.stage().name, job.kind))
     if job.status is :waiting(ready_at) {
-      @by_urgency.add((job.kind, -job.priority, ready_at))
-      @by_age.add((job.kind, ready_at))
+      @by_urgency.add((job.kind, -job.priority, ready_at, job.submitted_at))
+      @by_age.add((job.kind, ready_at, job.submitted_at))
       if job.attempts == 0 and ready_at == job.submitted_at {
         @untried.add((job.kind, ready_at))
       } else if job.attempts == 0 {
