@@ -2,7 +2,8 @@
 import json
 import server/scenarios { checkpoint, kill, main_host, move_clock, set_disk_fault, start, wait }
 import ./clients {
-  claim_job, client, history, is_paused, pause, report, show, submit, token_settings,
+  claim_job, client, history, hold, is_paused, park, park_many, pause, release, report, revive_many,
+  show, show_kind, submit, submit_mail, token_settings,
 }
 import ./main
 
@@ -86,6 +87,18 @@ test "whatever fails, a claim that's retried gets the one trial" {
   })
 }
 
+test "whatever fails, a call for many jobs makes all of its changes or none" {
+  with_server(() => {
+    _ = submit_mail(5)
+    olga = client("olga").with_header("idempotency-key", "batch-1")
+    reply = simulate(() => olga.post("/kinds/mail/park", "\{}"))
+    parked = client("olga").get("/jobs?state=parked").int_at("items.size")
+    expect parked == 5 or (parked == 0 and reply.end is not :status(200))
+    expect olga.post("/kinds/mail/park", "\{}").body == `{"changed":5,"more":false}`
+    expect show_kind("mail").json_at("counts") == `{"waiting":0,"running":0,"done":0,"parked":5}`
+  })
+}
+
 // This fault fails every write, so even the store's reserve, which a report may use, is no help.
 test "a report that a full disk refuses changes nothing, and is taken once there's room" {
   with_server(() => {
@@ -161,5 +174,18 @@ test "with only the reserve left, a lease that ran out in downtime is excused" {
     start([])
     wait(2s)
     expect show(id).text_at("state") == "waiting" and show(id).int_at("attempts_left") == 1
+  })
+}
+
+test "with only the reserve left, an operator's change is refused" {
+  with_server(() => {
+    ids = [submit("mail"), submit("mail"), submit("mail")]
+    _ = claim_job(["mail"])
+    _ = park(ids[2])
+    before = show_kind("mail")
+    fill_disk()
+    replies = [hold("mail"), park(ids[0]), park(ids[1]), park_many("\{}"), revive_many("\{}")]
+    expect replies.map(reply => reply.status()) == [507, 507, 507, 507, 507]
+    expect show_kind("mail").body == before.body
   })
 }

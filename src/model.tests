@@ -4,6 +4,7 @@ import json
 import random
 import server/saved_state
 import ./access { Role }
+import ./batches { Action, AttemptCount, Batch, Filter }
 import ./job { KindName, MaxAttempts, Outcome, Priority, Stage }
 import ./picking
 import ./queue { NewJob, Report, ServerStart }
@@ -101,6 +102,27 @@ fn Model.set_held(edit self, name: Str, is_held: Bool) {
 
 fn Model.park(edit self, at: Int, now: Moment) {
   if @jobs[at].stage == :running { @finish(at, :stopped, now) } else { @jobs[at].stage = :parked }
+}
+
+fn Model.revive(edit self, at: Int, now: Moment) {
+  @jobs[at] = ModelJob { ..@jobs[at], stage: :waiting, failures: 0, since: now }
+}
+
+// Returns how many jobs it changed.
+fn Model.change_many(edit self, action: Action, name: Str, min_attempts: Int, now: Moment) -> Int {
+  var changed = 0
+  for at in 0..@jobs.size {
+    if @jobs[at].kind != name or @jobs[at].history.size < min_attempts { continue }
+    match (action, @jobs[at].stage) {
+      (:park, :waiting) => @park(at, now)
+      (:revive, :parked) => @revive(at, now)
+      else => continue
+    }
+
+    changed += 1
+  }
+
+  changed
 }
 
 fn Model.finish(edit self, at: Int, outcome: Outcome, now: Moment) {
@@ -204,7 +226,7 @@ fn step(edit state: State, edit model: Model, edit rng: random.Rng, now: Moment)
   } else {
     at = any_job(model, :parked, edit rng) else return ""
     _ = queue.revive(edit state, id_of(at), now)
-    model.jobs[at] = ModelJob { ..model.jobs[at], stage: :waiting, failures: 0, since: now }
+    model.revive(at, now)
     "olga"
   }
 }
@@ -221,6 +243,14 @@ fn intervene(edit state: State, edit model: Model, edit rng: random.Rng, now: Mo
   }
 
   name = copy model.jobs[rng.below(model.jobs.size)].kind
+  if rng.below(4) == 0 {
+    (action, fewest) = (Action.all[rng.below(2)], AttemptCount(rng.below(4)))
+    changed = model.change_many(action, name, fewest, now)
+    expect batches.apply(edit state, action, name, Filter { min_attempts: fewest }, now)
+      == Batch { changed, more: false }
+    return "olga"
+  }
+
   is_held = rng.below(5) == 0
   _ = queue.set_held(edit state, name, is_held)
   model.set_held(name, is_held)

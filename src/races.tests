@@ -3,7 +3,8 @@ import tasks
 import time
 import server/scenarios { checkpoint, move_clock, wait }
 import ./clients {
-  claim_job, client, history, is_paused, pause, report, revive, show, submit, token_settings,
+  claim_job, client, history, hold, is_paused, park, park_many, pause, release, report, revive,
+  show, show_kind, submit, submit_mail, token_settings,
 }
 import ./main
 
@@ -64,5 +65,51 @@ test "a claim and its own repeat get the same job" {
       simulate(only: [], () => tasks.map_index(2, _ => wes.post("/claims", `{"kinds":["mail"]}`)))
     expect replies[0].text_at("id") == ids[0] and replies[1].body == replies[0].body
     expect show(ids[1]).text_at("state") == "waiting"
+  })
+}
+
+test "when a trial is parked as its worker reports, just one of them ends it" {
+  with_server(() => {
+    pause("mail")
+    mail = submit_mail(1)
+    trial = mail.expect_trial(1)
+    statuses = simulate(only: [], () => tasks.map_index(2, at => {
+      if at == 0 { park(mail.id(1)).status() } else { report(trial, "success").status() }
+    }))
+
+    rows = history(mail.id(1))
+    expect statuses.sorted() == [200, 409] and rows.int_at("items.size") == 1
+    expect (rows.text_at("items.0.outcome"), is_paused("mail"))
+      == if statuses[0] == 200 { ("stopped", true) } else { ("success", false) }
+  })
+}
+
+test "when two operators park a kind's jobs as a worker claims, each job goes to one of them" {
+  with_server(() => {
+    _ = submit_mail(3)
+    taken = simulate(only: [], () => tasks.map_index(3, at => {
+      if at > 0 { return park_many("\{}").int_at("changed") }
+      if claim_job(["mail"]).status() == 200 { 1 } else { 0 }
+    }))
+
+    kind = show_kind("mail")
+    expect taken.sum() == 3 and kind.int_at("counts.running") == taken[0]
+    expect kind.int_at("counts.parked") == taken[1] + taken[2]
+  })
+}
+
+test "a claim that meets a hold either gets nothing or is excused" {
+  with_server(() => {
+    _ = submit("mail")
+    replies = simulate(only: [], () => tasks.map_index(2, at => {
+      if at == 0 { hold("mail") } else { claim_job(["mail"]) }
+    }))
+
+    _ = release("mail")
+    if replies[0].int_at("counts.running") == 0 {
+      expect replies[1].status() == 204
+    } else {
+      expect report(replies[1], "temporary_failure").int_at("attempts_left") == 5
+    }
   })
 }
