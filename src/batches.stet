@@ -2,6 +2,7 @@
 import error
 import json { Json }
 import ./job { Job, ParkedFor, Stage, Traits }
+import ./kind { Kind }
 import ./queue
 import ./state { State, TraitsKey }
 
@@ -43,22 +44,77 @@ pub table Action | takes_from: Stage {
 pub data Batch is Json { changed: Int, more: Bool }
 
 pub fn apply(edit state: State, action: Action, kind: Str, filter: Filter, now: Moment) -> Batch {
+  claim succeeds == ((old state).kinds.row(kind) is not none)
+
+  claim changes_only_matches(old state, state, action, kind, filter, now)
+  claim if succeeds {
+    result.changed <= 1_000 and moves_only_counts(old state, state, action, kind, result.changed)
+  }
+
   if not state.kinds.has(kind) { fail error.not_found() }
   found = earliest_matches(state, kind, action.takes_from, filter, most_jobs + 1)
   ids = found.first_items(most_jobs)
-  for id in ids {
+  for changed, id in ids {
+    invariant changes_only_matches(old state, state, action, kind, filter, now)
+    invariant moves_only_counts(old state, state, action, kind, changed)
+
     job = state.jobs.get(id) else panic("a job in an index is there")
     if job.kind != kind or job.stage() != action.takes_from or not filter.matches(job) {
       panic("a job is as its index says")
     }
 
     _ = match action {
-      :park => queue.park(edit state, id, now)
+      :park => queue.park_waiting(edit state, id)
       :revive => queue.revive(edit state, id, now)
     }
   }
 
   Batch { changed: ids.size, more: found.size > most_jobs }
+}
+
+spec fn is_asked_for(job: Job, action: Action, kind: Str, filter: Filter) -> Bool {
+  job.kind == kind
+    and (if action == :park { job.status is :waiting(_) } else { job.status is :parked(_) })
+    and (if filter.producer is some(producer) { job.producer == producer })
+    and (if filter.submitted_from is some(time) { time <= job.submitted_at })
+    and (if filter.submitted_before is some(time) { job.submitted_at < time })
+    and (if filter.min_attempts is some(fewest) { fewest <= job.attempts })
+    and (if filter.parked_for is some(reason) { job.status == :parked(reason) })
+}
+
+// Each job is as it was, or else it matched and has been changed as a call for it alone would.
+spec fn changes_only_matches(
+  before: State,
+  after: State,
+  action: Action,
+  kind: Str,
+  filter: Filter,
+  now: Moment,
+) -> Bool {
+  every id: Text {
+    after.jobs.row(id) == before.jobs.row(id)
+      or (before.jobs.row(id) is some(was)
+        and is_asked_for(was, action, kind, filter)
+        and after.jobs.row(id) == match action {
+          :park => Job { ..was, status: :parked(:operator) }
+          :revive => Job { ..was, status: :waiting(now), attempts_left: was.max_attempts }
+        })
+  }
+}
+
+// Of the kinds, only this one's counts have changed, and by this many jobs.
+spec fn moves_only_counts(
+  before: State,
+  after: State,
+  action: Action,
+  name: Str,
+  changed: Int,
+) -> Bool {
+  was = before.kinds.row(name) else return false
+  kind = after.kinds.row(name) else return false
+  after.kinds.differs_only_at(before.kinds, name)
+    and kind == Kind { ..was, counts: kind.counts }
+    and kind.counts.parked - was.counts.parked == if action == :park { changed } else { -changed }
 }
 
 // Claims wait while this runs, so it can't pass over each job that doesn't match. Jobs with the

@@ -192,8 +192,15 @@ pub fn park(edit state: State, id: Str, now: Moment) -> Job {
     state.jobs.row(id) == result and result.status == :parked(:operator)
   }
 
+  if state.jobs.get(id)?.status is some(:running(_)) {
+    return end_attempt(edit state, id, :stopped, none, now)
+  }
+
+  park_waiting(edit state, id)
+}
+
+pub fn park_waiting(edit state: State, id: Str) -> Job {
   was = error.found(state.jobs.get(id))
-  if was.status is :running(_) { return end_attempt(edit state, id, :stopped, none, now) }
   if was.status is not :waiting(_) {
     fail error.conflict("Only a waiting or running job can be parked.", code: "not_parkable")
   }
