@@ -29,11 +29,13 @@ fn Filter.allows(self, traits: Traits) -> Bool {
   true
 }
 
-fn Filter.matches(self, job: Job) -> Bool {
-  if @submitted_from is some(time) and job.submitted_at < time { return false }
-  if @submitted_before is some(time) and job.submitted_at >= time { return false }
-  @allows(job.traits())
+fn Filter.covers(self, submitted_at: Moment) -> Bool {
+  if @submitted_from is some(time) and submitted_at < time { return false }
+  if @submitted_before is some(time) and submitted_at >= time { return false }
+  true
 }
+
+fn Filter.matches(self, job: Job) -> Bool { @allows(job.traits()) and @covers(job.submitted_at) }
 
 pub table Action | takes_from: Stage {
   park           | :waiting
@@ -119,7 +121,7 @@ spec fn moves_only_counts(
 
 // Claims wait while this runs, so it can't pass over each job that doesn't match. Jobs with the
 // same traits form a line in the index, in the order of their submission. This merges the lines
-// that match, which takes two lookups for each line and one for each job that's returned.
+// that match, which takes a lookup or two for each line, and one for each job that's returned.
 fn earliest_matches(
   state: State,
   kind: Str,
@@ -127,16 +129,17 @@ fn earliest_matches(
   filter: Filter,
   limit: Int,
 ) -> List<Text> {
-  lines = traits_in_use(state, kind, stage).filter(traits => filter.allows(traits))
-  firsts = lines.filter_map(traits => next_in_line(state, (kind, stage.name, traits), filter, none))
+  firsts = first_of_each_line(state, kind, stage).filter_map(key => {
+    (_, _, traits, submitted_at, _) = key
+    if not filter.allows(traits) { return none }
+    if filter.covers(submitted_at) { some(key) } else { next_in_line(state, key, filter) }
+  })
+
   var heads = Heap.of(firsts, is_earlier), ids = List<Text>()
   while ids.size < limit {
     head = heads.pop(is_earlier) else break
-    (_, _, traits, _, id) = head
-    ids.push(id)
-    if next_in_line(state, (kind, stage.name, traits), filter, head) is some(next) {
-      heads.push(next, is_earlier)
-    }
+    ids.push(head.4)
+    if next_in_line(state, head, filter) is some(next) { heads.push(next, is_earlier) }
   }
 
   ids
@@ -146,28 +149,22 @@ fn is_earlier(key: TraitsKey, other: TraitsKey) -> Bool {
   (key.3, key.4[..]) < (other.3, other.4[..])
 }
 
-fn traits_in_use(state: State, kind: Str, stage: Stage) -> List<Traits> {
-  var found = List<Traits>()
+fn first_of_each_line(state: State, kind: Str, stage: Stage) -> List<TraitsKey> {
+  var found = List<TraitsKey>()
   loop {
     var rest = state.jobs.all_by(it => it.by_traits).under((kind, stage.name))
-    if found.last() is some(last) { rest = rest.after((kind, stage.name, last)) }
-    next = rest.limit(1).map(row => row.walk_key().2)
-    found.push(next.first() else return found)
+    if found.last() is some((_, _, traits, _, _)) { rest = rest.after((kind, stage.name, traits)) }
+    keys = rest.limit(1).map(row => row.walk_key())
+    found.push(keys.first() else return found)
   }
 }
 
-// Returns the line's first job after `last` that was submitted within the filter's times.
-fn next_in_line(
-  state: State,
-  line: (Text, Text, Traits),
-  filter: Filter,
-  last: TraitsKey?,
-) -> TraitsKey? {
-  (kind, stage, traits) = line
-  var rest = state.jobs.all_by(it => it.by_traits).under(line)
+// Returns the first job behind this one in its line that was submitted within the filter's times.
+fn next_in_line(state: State, key: TraitsKey, filter: Filter) -> TraitsKey? {
+  (kind, stage, traits, _, _) = key
+  var rest = state.jobs.all_by(it => it.by_traits).under((kind, stage, traits)).after(key)
   if filter.submitted_from is some(time) { rest = rest.from((kind, stage, traits, time)) }
   if filter.submitted_before is some(time) { rest = rest.before((kind, stage, traits, time)) }
-  if last is some(key) { rest = rest.after(key) }
   keys = rest.limit(1).map(row => row.walk_key())
   keys.first()
 }
