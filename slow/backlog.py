@@ -1,11 +1,13 @@
 #!/usr/bin/env python3
-"""Checks that trials stay quick behind 300,000 jobs, and that a restart excuses 20,000 leases.
+"""Checks that trials stay quick behind 300,000 jobs, that parking and reviving them all holds up no
+claim for long, and that a restart excuses 20,000 leases.
 
 It takes a few minutes. Run it as `PROGRAM=tmp/main PORT=8099 slow/backlog.py`.
 """
 import http.client
 import json
 import os
+import random
 import subprocess
 import tempfile
 import threading
@@ -13,12 +15,13 @@ import time
 from concurrent.futures import ThreadPoolExecutor
 
 BACKLOG = 300_000
+PRODUCERS = [f"shop{number}" for number in range(2_000)]
 LEASES = 20_000
 LEASE_SECONDS = 30
 SECRET = "-0123456789abcdef"
 SETTINGS = dict(
     os.environ,
-    PRODUCER_TOKENS="shop:shop" + SECRET,
+    PRODUCER_TOKENS=",".join(f"{name}:{name}{SECRET}" for name in PRODUCERS),
     WORKER_TOKENS="wes:wes" + SECRET,
     OPERATOR_TOKENS="olga:olga" + SECRET,
 )
@@ -32,12 +35,15 @@ def call(who, method, path, body=None):
         this_thread.connection = http.client.HTTPConnection("127.0.0.1", port, timeout=60)
     headers = {"authorization": f"Bearer {who}{SECRET}", "content-type": "application/json"}
     try:
-        this_thread.connection.request(method, path, body and json.dumps(body), headers)
+        sent = None if body is None else json.dumps(body)
+        this_thread.connection.request(method, path, sent, headers)
         reply = this_thread.connection.getresponse()
         text = reply.read()
     except ConnectionError:
         this_thread.connection.close()
         raise
+    if path == "/claims" and reply.status == 204 and body["kinds"] == ["idle"]:
+        return None
     assert reply.status in (200, 201), (method, path, reply.status, text[:200])
     return json.loads(text)
 
@@ -56,7 +62,8 @@ def start(data):
 
 
 def submit(kind):
-    return call("shop", "POST", "/jobs", {"kind": kind, "payload": 1, "max_attempts": 1})["id"]
+    producer = random.choice(PRODUCERS)
+    return call(producer, "POST", "/jobs", {"kind": kind, "payload": 1, "max_attempts": 1})["id"]
 
 
 def claim(kind):
@@ -86,6 +93,40 @@ def check_leases_excused():
     assert kind["counts"]["waiting"] == LEASES and kind["pauses"] == 0, kind
 
 
+def change_all(action, matching):
+    changed = 0
+    while True:
+        batch = call("olga", "POST", f"/kinds/mail/{action}", matching)
+        changed += batch["changed"]
+        if not batch["more"]:
+            return changed
+
+
+def run_batches():
+    for action, count in [("park", BACKLOG - 10), ("revive", BACKLOG)]:
+        for unmatched in [
+            {"producer": "x" * 200_000},
+            {"min_attempts": 2},
+            {"submitted_before": "2000-01-01T00:00:00.000Z"},
+        ]:
+            assert change_all(action, unmatched) == 0
+        assert change_all(action, {}) == count
+
+
+def check_batches():
+    longest = 0
+    with ThreadPoolExecutor(1) as pool:
+        batches = pool.submit(run_batches)
+        while not batches.done():
+            began = time.monotonic()
+            claim("idle")
+            longest = max(longest, time.monotonic() - began)
+            time.sleep(0.01)
+        batches.result()
+    print(f"a claim waited {longest * 1000:.0f} ms at most for a batch")
+    assert longest < 1
+
+
 with tempfile.TemporaryDirectory() as data:
     server = start(data)
     try:
@@ -103,6 +144,7 @@ with tempfile.TemporaryDirectory() as data:
         check_leases_excused()
         time.sleep(31)
         check_trial(ids[10])
+        check_batches()
     finally:
         server.kill()
         server.wait()
