@@ -22,9 +22,9 @@ A write is on disk before it's answered. In another shell, take a job from start
     as operator /jobs/$id/attempts
     as operator /totals
 
-On data from before trials took turns, the first start builds an index. That needs room on the disk,
-and about 3 seconds for 300,000 jobs. The older program can't open the data once this one has used
-it.
+On data from before operators could hold a kind, the first start builds indexes, and no kind is held.
+That needs room on the disk, and about 5 seconds for 300,000 jobs. The older program can't open the
+data once this one has used it, so take a backup first.
 
 ## The API
 | Request | Who | What it does |
@@ -50,8 +50,8 @@ remembered for a day. Use a new key for each poll. A claim that's sent again get
 as long as that lasts, and 409 `lease_ended` once it has run out or been reported on. A report can
 simply be sent again.
 
-When the disk is full, submissions, claims and revivals get 507. Running jobs still end, by a
-report or by their lease running out, for as long as the store's reserve lasts. But a report whose
+When the disk is full, submissions, claims and operators' changes get 507. Running jobs still end, by
+a report or by their lease running out, for as long as the store's reserve lasts. But a report whose
 `message` is over 500 bytes may get 507, so send it again with a shorter one.
 
 ## Retries and pauses
@@ -65,8 +65,8 @@ report or by their lease running out, for as long as the store's reserve lasts. 
   with a clean record. If not, the next trial is due 30 seconds later. A pause's first trial, third
   and so on go to the newest ready job that has never been attempted, whatever its priority. The
   others go to the job that has been ready longest, and so do those if there's no such job.
-- **Excused attempts.** A trial, or any attempt that overlaps a pause, costs its job no attempt. If
-  it fails temporarily, the job still waits, but its later delays don't grow.
+- **Excused attempts.** A trial, or any attempt that overlaps a pause or a hold, costs its job no
+  attempt. If it fails temporarily, the job still waits, but its later delays don't grow.
 - **Downtime.** An attempt whose lease has already run out when the server starts is excused too, and
   isn't one of its kind's recent attempts. If it was a trial, it's a failed one. A lease that still
   has time at the start, however little, is an ordinary one.
@@ -99,18 +99,56 @@ every one. An unknown field, a bad value or a `null` gets 400.
 | `min_attempts` | whose `attempts` is at least this whole number, 0 or more |
 | `parked_for` (revive only) | parked for `operator`, `too_many_failures` or `permanent_failure` |
 
+### Clearing a bad batch
+This goes on from the shell in Running it, and uses its `as`. Say that a release of the shop submits
+three broken jobs, and a worker has one of them:
+
+    field() { grep -o "\"$1\":\"[^\"]*" | cut -d'"' -f4; }
+    since=$(as producer /jobs --json '{"kind":"mail","payload":"broken"}' | field submitted_at)
+    for _ in 1 2; do as producer /jobs --json '{"kind":"mail","payload":"broken"}'; done
+    as worker /claims --json '{"kinds":["mail"]}'
+
+Hold the kind, so that no more go out. Then see what's running, and park the jobs that belong to the
+batch. Here that's all of them, but check the list first, since a good job would be stopped too.
+
+    as operator /kinds/mail/hold -X POST
+    for id in $(as operator '/jobs?state=running&kind=mail' | field id); do
+      as operator /jobs/$id/park -X POST
+    done
+
+Park the batch's waiting jobs, calling again for as long as there are more. If you send an
+`Idempotency-Key`, use a new one for each call. Add `submitted_before` if good jobs came afterward.
+
+    batch='"producer":"shop","submitted_from":"'$since'"'
+    while as operator /kinds/mail/park --json "{$batch}" | grep '"more":true'; do :; done
+    as operator '/jobs?state=parked&kind=mail'
+
+Release the kind. If the batch had paused it, it stays paused until a trial succeeds.
+
+    as operator /kinds/mail/release -X POST
+
+The three jobs stay parked for as long as you like. If the workers are later mended to handle them,
+put them back in line:
+
+    while as operator /kinds/mail/revive --json "{$batch}" | grep '"more":true'; do :; done
+    as operator /kinds/mail
+
 ## Limits to plan for
 - **A good job can still wait long.** No rule can tell which jobs are good. One gets an early trial
   only while it's the newest untried job. If hopeless ones keep arriving after it, or it has been
   attempted before, it waits its turn by age, however urgent it is. That takes up to two trials, or
   a minute plus the time that they run, for each job that has been ready longer. And once a kind
-  reopens, its hopeless jobs can pause it again.
+  reopens, its hopeless jobs can pause it again, until an operator parks them.
+- **Claims wait for a call for many jobs.** A full one takes about 0.15 seconds behind 300,000 jobs.
+  That grows with how many producers and different counts of `attempts` the kind's jobs have, and was
+  up to about half a second with 2,000 producers.
+- **A hold lasts until it's released,** and the kind's waiting jobs pile up meanwhile.
 - **Each paused kind can tie up one worker.** A trial is as urgent as its kind's most urgent ready
   job, so slow trials can keep a worker from its healthy kinds for a whole outage. Run more workers
   than you have kinds that may be paused at once.
 - **A wrong clock can strand jobs.** Times are dates on the machine's clock. If it's briefly a year
-  fast, the jobs, leases and pauses from that time are stuck for a year, and no operator can free
-  them.
+  fast, the jobs, leases and pauses from that time are stuck for a year. An operator can free a job
+  or a lease by parking and reviving the job, but can't bring a pause's next trial forward.
 - **Producers share the kinds.** Any of them can pause a kind for all, or use up the 10,000 kinds
   for good, as by putting an id in each name. Give tokens only to producers that trust each other.
 - **The data only grows.** Finished jobs are kept, and each failed trial adds a row to a history.
@@ -126,23 +164,30 @@ before each change is saved.
   `max_attempts`, producer or time of submission ever changes. It starts only when it's waiting and
   its delay is over, and one that's done never changes.
 - **Attempts.** A new or revived job has all of its attempts, and nothing else gives any back. A
-  failure costs exactly one, unless its attempt overlapped a pause or its lease ran out in downtime.
-  Nothing else costs any. A job is parked for `too_many_failures` only when it has none left.
+  failure costs exactly one, unless its attempt overlapped a pause or a hold, or its lease ran out in
+  downtime. Nothing else costs any. A job is parked for `too_many_failures` only when it has none
+  left.
 - **Downtime.** A lease from an earlier run, whose time was up at the server's start, costs no
   attempt. Unless it was a trial, it changes neither its kind's recent attempts nor whether that is
   paused. This goes by the start that's saved with the change. That it's the real one is only
   tested.
+- **Holds.** A held kind starts no job. An attempt that overlaps a hold costs no attempt, and unless
+  it was a trial, changes neither its kind's recent attempts nor whether that is paused. A hold or a
+  release changes nothing about the kind's pause, trials, recent attempts or counts.
+- **Parking.** A job that's parked for `operator` was waiting or running, and keeps its attempts.
+  That neither pauses nor reopens its kind, nor adds to the kind's recent attempts.
 - **Delays.** A job that's to be retried is ready again after 10 seconds, doubled for each attempt
   that it had already used up, and after an hour at most.
 - **Leases.** A lease goes to the caller who asked. It ends only by that worker's report before its
-  time is up, or as `lease_expired` once it is.
+  time is up, as `lease_expired` once it is, or as `stopped` when its job is parked for `operator`.
 - **Pauses.** A kind is paused only as one of its attempts fails. It then starts only trials, and has
   at most one running. A trial goes out no sooner than 30 seconds after the pause or the last failed
   trial. The kind reopens when its trial succeeds, and in no other way. A worker may still be busy
-  with a trial whose lease has run out. Each pause's trials are numbered from 1, with no gaps.
+  with a trial whose lease has run out or been stopped. Each pause's trials are numbered from 1, with
+  no gaps.
 - **Histories.** An attempt that ends adds one row, nothing else adds any, and none is ever changed.
   The row has that attempt's lease, the time it was ended, an outcome that fits what became of the
-  job, and whether it was excused for a pause or for downtime.
+  job, and whether it was excused for a pause, a hold, downtime or being stopped.
 
 ### Proved of the whole store
 These hold of an empty store, and every change keeps them (src/soundness.stet). Nothing checks them
@@ -162,14 +207,21 @@ return, is only tested. So it isn't proved that a kind which mostly fails does g
   report changes anything.
 - An attempt that isn't excused starts a pause just when the numbers above say so. A reopened kind
   has a clean record, and attempts from before the pause don't count against it.
+- Any kind that exists can be held or released. Any waiting or running job can be parked, and no other.
+- A call for many jobs changes at most 1,000, and the kind's count of parked jobs moves by its
+  `changed`. That it finds all of the earliest matches, and that `more` is right, is only tested.
 - The totals are the sums of the kinds' counts.
 - What a producer gets from `GET /jobs/ID`, even a refusal, is the same whether or not another
   producer's job exists (src/privacy.stet). That says nothing of timing, or of other routes.
 
 ### Checked at run time
 The proofs lean on these checks, each of which panics if it fails: the job that was picked is ready
-and its kind may start it, a lease that fell due has ended, a trial that ends is the one that its
-kind names, and a job with no attempts left is parked.
+and its kind isn't held and may start it, a lease that fell due has ended, a trial that ends is the
+one that its kind names, and a job with no attempts left is parked.
+
+A call for many jobs changes only jobs that match. Each one that the index gives is checked against
+the filter on every call, and that check is proved to mean what the table above says. That only an
+operator parks a job for `operator` is checked before each change is saved.
 
 That each even-numbered trial goes to the job that has been ready longest isn't proved. It's checked
 against the index of waiting jobs before each change is saved, and a claim that broke it would get
@@ -179,10 +231,14 @@ against the index of waiting jobs before each change is saved, and a claim that 
 - Which job goes next, as for an odd-numbered trial, that a job which can go out does, and that a
   lease which has run out is taken back promptly. The tests compare the queue with a plain model,
   and run scenes on the server.
-- That a trial is claimed quickly behind 300,000 jobs (slow/backlog.py, which is run by hand).
+- That a trial is claimed quickly behind 300,000 jobs, and that parking or reviving them holds up no
+  claim for a second (slow/backlog.py, which is run by hand).
+- That a call for many jobs is saved whole or not at all, which is the store's job, and the order in
+  which revived jobs go out.
+- That the commands on this page run as shown (test/readme.sh).
 - The fields of the replies, and the defaults and limits of the requests.
-- That a repeated submission or claim is done once, and that a repeated claim gets 409 after its
-  lease has ended.
+- That a repeated submission, claim or call for many jobs is done once, and that a repeated claim
+  gets 409 after its lease has ended.
 - Who may call each route, that a producer's other requests don't show another's job, and that
   payloads, messages and tokens stay out of the log.
 - That nothing is lost or doubled by a crash, a bad disk or callers who race, and that no request

@@ -2,8 +2,8 @@
 import json
 import server/scenarios { checkpoint, kill, main_host, move_clock, set_disk_fault, start, wait }
 import ./clients {
-  claim_job, client, history, hold, is_paused, park, park_many, pause, release, report, revive_many,
-  show, show_kind, submit, submit_mail, token_settings,
+  claim_job, client, history, hold, is_paused, park, park_many, pause, report, revive_many, show,
+  show_kind, submit, submit_mail, token_settings,
 }
 import ./main
 
