@@ -1,7 +1,10 @@
 # Notes
 
 ## Open questions
-None.
+- **Should a `unique_key` match across producers?** The ticket matches any waiting job of the same
+  kind and key, and replies with it. If that job were another producer's, the reply would break rule
+  10. So a submission matches only its own producer's jobs, and two producers who send the same kind
+  and key get a job each. To share chores, they can share a token, or the owner can relax rule 10.
 
 ## Rules that must always hold
 1. A job that waits out a pause loses none of its attempts.
@@ -24,6 +27,10 @@ None.
 13. A held kind hands out no job, and a hold costs no job an attempt.
 14. Parking by an operator never loses a job, costs it an attempt, or pauses or reopens a kind.
 15. A call for many jobs changes only jobs that match, and makes all of its changes or none.
+16. A submission that gets 200 changes no job and no count.
+17. Every submission that's accepted leaves a waiting job of its kind, with its `unique_key` if it has
+    one. A repeat with an `Idempotency-Key` is the same submission, so its job may have run since.
+18. A submission makes no job while its producer has one waiting with the same kind and `unique_key`.
 
 ## Other rules
 - Of ready jobs with the same priority, the one that has been ready longest goes first. A retried or
@@ -63,6 +70,9 @@ None.
   nobody has, or a range of times that's empty, matches no job.
 - Any parked job can be revived, whatever parked it. Its delays start over, and its attempts' numbers
   go on from where they were.
+- A submission that matches several waiting jobs gets the earliest submitted, ready or not. Retries
+  and revivals pay no heed to a `unique_key`. A job whose lease has run out is no match until the
+  server has taken it back.
 - A report that's sent again gets the job as it is now. One with another outcome gets 409.
 - A request that's sent again with its `Idempotency-Key` gets its first reply, which shows the job as
   it was then. That includes a claim's 204. The one exception is a claim whose lease has ended, which
