@@ -18,6 +18,11 @@ pub fn submit(kind: Str, priority: Int = 50, max_attempts: Int = 5) -> Text {
   client("shop").post("/jobs", body.put("max_attempts", max_attempts).finish()).text_at("id")
 }
 
+pub fn submit_keyed(key: Str = "a", kind: Str = "mail", producer: Str = "shop") -> Reply {
+  body = json.object().put("kind", kind).put("payload", "chore").put("unique_key", key)
+  client(producer).post("/jobs", body.finish())
+}
+
 pub fn claim_job(kinds: [Str], lease_seconds: Int = 300, worker: Str = "wes") -> Reply {
   body = json.object().put("kinds", kinds).put("lease_seconds", lease_seconds)
   client(worker).post("/claims", body.finish())

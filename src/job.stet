@@ -17,6 +17,9 @@ pub const top_priority = 100
 pub type Priority = Int where 0 <= it <= top_priority
 pub type MaxAttempts = Int where 1 <= it <= 100
 
+// A producer's name for a chore, such as "reindex product 7".
+pub type UniqueKey = Text where 1 <= it.size <= 200, "must be 1 to 200 bytes"
+
 // The four ways in which a job is counted.
 pub type Stage = waiting | running | done | parked
 
@@ -52,6 +55,7 @@ pub data Job {
   status: Status,
   attempts: Int = 0,  // how many have been started, which is also the number of the latest
   attempts_left: Int,
+  unique_key: UniqueKey? = none,
 } where 0 <= attempts_left <= max_attempts and (attempts_left > 0 or status is :parked(_))
 
 // An attempt that has ended.

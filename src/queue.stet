@@ -2,7 +2,7 @@
 // change.
 import error
 import json { Json, RawJson }
-import ./job { Attempt, Job, KindName, Lease, MaxAttempts, Outcome, Priority }
+import ./job { Attempt, Job, KindName, Lease, MaxAttempts, Outcome, Priority, UniqueKey }
 import ./kind { Kind }
 import ./state { State }
 
@@ -14,6 +14,7 @@ pub data NewJob is Json {
   payload: RawJson,
   priority: Priority = 50,
   max_attempts: MaxAttempts = 5,
+  unique_key: UniqueKey? = none,
 }
 
 pub fn submit(edit state: State, id: Str, new: NewJob, producer: Str, now: Moment) -> Job {
@@ -24,6 +25,7 @@ pub fn submit(edit state: State, id: Str, new: NewJob, producer: Str, now: Momen
       and result.kind == new.kind
       and result.priority == new.priority
       and result.max_attempts == new.max_attempts
+      and result.unique_key == new.unique_key
       and result.status == :waiting(now)
       and state.payloads.row(id) is some(payload)
       and payload == new.payload.text()
@@ -46,6 +48,7 @@ pub fn submit(edit state: State, id: Str, new: NewJob, producer: Str, now: Momen
     submitted_at: now,
     status: :waiting(now),
     attempts_left: new.max_attempts,
+    unique_key: new.unique_key,
   }
 
   state.jobs.insert(id, job)

@@ -85,6 +85,7 @@ pub State is saved_state.Stored {
       job.kind == was.kind
         and job.priority == was.priority
         and job.max_attempts == was.max_attempts
+        and job.unique_key == was.unique_key
         and job.producer == was.producer
         and job.submitted_at == was.submitted_at
     })

@@ -123,6 +123,12 @@ test "a job keeps the terms that its producer gave it" {
   ] {
     expect broken_by_step(waiting_job, altered) == rule
   }
+
+  keyed_job = Job { ..waiting_job, unique_key: "a" }
+  expect broken_by_step(keyed_job, Job { ..running_job, unique_key: "a" }) == ""
+  expect broken_by_step(keyed_job, Job { ..running_job, unique_key: "b" }) == rule
+  expect broken_by_step(keyed_job, running_job) == rule
+  expect broken_by_step(waiting_job, Job { ..running_job, unique_key: "a" }) == rule
 }
 
 test "every submitted job is counted exactly once" {

@@ -6,6 +6,7 @@ import ./kind { Counts, Kind }
 pub data JobView is Json {
   id: Text,
   kind: Text,
+  unique_key: Text? = none,
   priority: Int,
   producer: Text,
   submitted_at: Moment,
@@ -25,6 +26,7 @@ pub fn of_job(id: Str, job: Job) -> JobView {
   var view = JobView {
     id,
     kind: job.kind,
+    unique_key: job.unique_key,
     priority: job.priority,
     producer: job.producer,
     submitted_at: job.submitted_at,
