@@ -1,7 +1,7 @@
 // Who may call each route, and what a producer can learn of other producers' jobs.
 import server/scenarios { anonymous, checkpoint, served_routes, wait }
 import server/two_worlds
-import ./clients { claim_job, client, submit, token_settings }
+import ./clients { claim_job, client, submit, submit_keyed, token_settings }
 import ./main
 
 with scenarios
@@ -61,6 +61,14 @@ test "a producer can't tell that another has a job" {
       outsiders: [client("blog"), anonymous()],
       () => client("shop").post("/jobs", `{"kind":"mail","payload":"receipt"}`),
     )
+  })
+}
+
+test "a producer can't tell that another has a job waiting with the same unique key" {
+  two_worlds.run(with_server, worlds => {
+    _ = worlds.secretly(owner: client("shop"), outsiders: [client("blog")], () => submit_keyed())
+    expect submit_keyed(producer: "blog").status() == 201
+    expect submit_keyed(producer: "blog").status() == 200
   })
 }
 

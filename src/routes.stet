@@ -36,9 +36,9 @@ pub fn add_routes(edit router: http.Router<Text>) {
 
 fn submit(producer: Producer, request: Request, new: NewJob) -> Response {
   database.write(request, producer.caller, (state, tx) => {
-    id = tx.new_id()
-    job = queue.submit(edit state, id, new, tx.user_id, tx.now)
-    Created(views.of_job(id, job)).respond()
+    submission = queue.submit(edit state, tx.new_id(), new, tx.user_id, tx.now)
+    view = views.of_job(submission.id, submission.job)
+    if submission.is_new { Created(view).respond() } else { http.json_of(200, view) }
   })
 }
 

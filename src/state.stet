@@ -36,6 +36,8 @@ pub data JobIndexes {
   revived_untried: store.Index<(Text, Moment, Text, Moment)>,
   by_stage: store.Index<(Text, Text)>,  // the stage's name, and the kind
   by_traits: store.Index<TraitsKey>,    // waiting and parked jobs
+  // Waiting jobs that have a unique key, by kind, producer, that key and time of submission.
+  by_unique_key: store.Index<(Text, Text, Text, Moment)>,
   lease_ends: store.Due,
 }
 
@@ -49,6 +51,10 @@ pub JobIndexes is store.Indexes<Text, Job> {
         @untried.add((job.kind, ready_at))
       } else if job.attempts == 0 {
         @revived_untried.add((job.kind, job.submitted_at, id, ready_at))
+      }
+
+      if job.unique_key is some(key) {
+        @by_unique_key.add((job.kind, job.producer, key, job.submitted_at))
       }
     }
 
@@ -92,6 +98,15 @@ pub State is saved_state.Stored {
 
     kept_terms = tx.keeps_rule("a job keeps the terms that its producer gave it", terms_fixed)
     proved require kept_terms
+
+    // A proof can't follow an index on disk, so this rule is only checked.
+    queued_once = jobs.all_changes(before.jobs, (_, old_job, new_job) => {
+      job = new_job else return true
+      key = job.unique_key else return true
+      old_job is not none or before.earliest_waiting(job.kind, job.producer, key) is none
+    })
+
+    tx.guard_rule("a chore that's already waiting isn't queued again", queued_once)
 
     counted_once = counts_follow(before, after, :waiting)
       and counts_follow(before, after, :running)
@@ -435,6 +450,13 @@ table can_lead_to(outcome: Outcome, status: Status) -> Bool {
   :stopped                             | :parked(:operator)          => true
   :temporary_failure or :lease_expired | :waiting(_) or :parked(:too_many_failures) => true
   _                                    | _                           => false
+}
+
+// Returns the id of the earliest submitted of this producer's waiting jobs with this kind and key.
+pub fn State.earliest_waiting(self, kind_name: Str, producer: Str, unique_key: Str) -> Text? {
+  line = @jobs.all_by(it => it.by_unique_key).under((kind_name, producer, unique_key))
+  ids = line.limit(1).keys()
+  ids.first()
 }
 
 fn State.is_paused(self, kind_name: Str) -> Bool {

@@ -131,6 +131,26 @@ test "a job keeps the terms that its producer gave it" {
   expect broken_by_step(waiting_job, Job { ..running_job, unique_key: "a" }) == rule
 }
 
+test "a chore that's already waiting isn't queued again" {
+  job = Job { ..new_job, unique_key: "a" }
+  for (other, is_match) in [
+    (job, true),
+    (Job { ..charged_job, unique_key: "a" }, true),
+    (Job { ..running_job, unique_key: "a" }, false),
+    (Job { ..job, unique_key: "b" }, false),
+    (Job { ..job, producer: "blog" }, false),
+  ] {
+    expect broken_by(state_with(other), "shop", state => {
+      state.jobs.insert("b", job)
+      state.payloads.insert("b", "1")
+      _ = state.kinds.update("mail", kind => {
+        kind.submitted += 1
+        kind.counts.waiting += 1
+      })
+    }) == if is_match { "a chore that's already waiting isn't queued again" } else { "" }
+  }
+}
+
 test "every submitted job is counted exactly once" {
   before = state_with(waiting_job)
   rule = "every submitted job is counted exactly once"
