@@ -72,11 +72,13 @@ test "a producer can't tell that another has a job waiting with the same unique 
   })
 }
 
-test "a payload, a failure's message and a token are never logged" {
+test "a payload, a unique key, a failure's message and a token are never logged" {
   with_server(() => {
     since = checkpoint()
     id = client("shop").post("/jobs", `{"kind":"mail","payload":"ann@example.com"}`).text_at("id")
     expect client("shop").post("/jobs", `{"kind":"","payload":"ann@example.com"}`).status() == 400
+    expect [1, 1, 20].map(times => submit_keyed("ann@example.com".repeat(times)).status())
+      == [201, 200, 400]
     _ = claim_job(["mail"])
     failure = `{"outcome":"permanent_failure","message":"no mailbox for ann@example.com"}`
     for worker in ["wanda", "wes"] { _ = client(worker).put("/jobs/{id}/attempts/1", failure) }

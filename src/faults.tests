@@ -1,9 +1,10 @@
 // Each of these runs many times, with a different crash, power failure or disk fault in `simulate`.
 import json
+import tasks
 import server/scenarios { checkpoint, kill, main_host, move_clock, set_disk_fault, start, wait }
 import ./clients {
   claim_job, client, history, hold, is_paused, park, park_many, pause, report, revive_many, show,
-  show_kind, submit, submit_mail, token_settings,
+  show_kind, submit, submit_keyed, submit_mail, token_settings,
 }
 import ./main
 
@@ -17,6 +18,20 @@ test "whatever fails, a submission that's retried is counted once" {
     body = `{"kind":"mail","payload":1}`
     _ = simulate(() => shop.post("/jobs", body))
     expect shop.post("/jobs", body).status() == 201
+    expect client("olga").get("/totals").body
+      == `{"submitted":1,"counts":{"waiting":1,"running":0,"done":0,"parked":0}}`
+  })
+}
+
+// A 200 mustn't rest on a job that the other submission made, but never saved.
+test "whatever fails, two submissions with one key leave one job, if either is accepted" {
+  with_server(() => {
+    replies = simulate(() => tasks.map_index(2, _ => submit_keyed()))
+    last = submit_keyed()
+    for reply in replies.filter(reply => reply.end is :status(200 | 201)) {
+      expect last.status() == 200 and last.body == reply.body
+    }
+
     expect client("olga").get("/totals").body
       == `{"submitted":1,"counts":{"waiting":1,"running":0,"done":0,"parked":0}}`
   })
@@ -187,5 +202,32 @@ test "with only the reserve left, an operator's change is refused" {
     replies = [hold("mail"), park(ids[0]), park(ids[1]), park_many("\{}"), revive_many("\{}")]
     expect replies.map(reply => reply.status()) == [507, 507, 507, 507, 507]
     expect show_kind("mail").body == before.body
+  })
+}
+
+test "with only the reserve left, a job with the longest kind and key can still go back in line" {
+  with_server(() => {
+    (kind, key) = ("k".repeat(100), each("x", "\0").repeat(200))
+    id = submit_keyed(key, kind).text_at("id")
+    _ = claim_job([kind], lease_seconds: 20)
+    fill_disk()
+    if each(false, true) {
+      body = json.object().put("outcome", "temporary_failure").put("message", "x".repeat(500))
+      expect client("wes").put("/jobs/{id}/attempts/1", body.finish()).status() == 200
+    } else {
+      wait(22s)
+    }
+
+    expect show(id).text_at("state") == "waiting"
+  })
+}
+
+test "with only the reserve left, a submission is answered only if it has nothing to save" {
+  with_server(() => {
+    first = submit_keyed()
+    fill_disk()
+    expect submit_keyed().body == first.body and submit_keyed("b").status() == 507
+    shop = client("shop").with_header("idempotency-key", "edit-2")
+    expect shop.post("/jobs", `{"kind":"mail","payload":1,"unique_key":"a"}`).status() == 507
   })
 }

@@ -5,7 +5,7 @@ import random
 import server/saved_state
 import ./access { Role }
 import ./batches { Action, AttemptCount, Batch, Filter }
-import ./job { KindName, MaxAttempts, Outcome, Priority, Stage }
+import ./job { KindName, MaxAttempts, Outcome, Priority, Stage, UniqueKey }
 import ./picking
 import ./queue { NewJob, Report, ServerStart }
 import ./state { State }
@@ -16,6 +16,8 @@ data ModelJob {
   priority: Int,
   allowed: Int,
   since: Moment,  // when it's ready
+  producer: Text = "shop",
+  unique_key: Text? = none,
   stage: Stage = :waiting,
   failures: Int = 0,
   lease: LeaseView? = none,
@@ -40,6 +42,25 @@ type Model {
   jobs: List<ModelJob> = [],
   kinds: Map<Text, ModelKind> = Map(),
   started_at: Moment = Moment.epoch(),
+}
+
+// Returns the job that the submission matches, or none if it makes one.
+fn Model.submit(edit self, new: NewJob, producer: Str, now: Moment) -> Int? {
+  for at, job in @jobs {
+    if job.stage != :waiting or job.kind != new.kind or job.producer != producer { continue }
+    if new.unique_key is some(key) and job.unique_key == key { return at }
+  }
+
+  @jobs.push(ModelJob {
+    kind: new.kind,
+    priority: new.priority,
+    allowed: new.max_attempts,
+    since: now,
+    producer,
+    unique_key: new.unique_key,
+  })
+
+  none
 }
 
 fn Model.hand_out(edit self, kinds: [KindName], now: Moment, ends_at: Moment) -> Int? {
@@ -174,8 +195,16 @@ fn id_of(at: Int) -> Text { at.zero_pad(4) }
 
 const kind_names: List<KindName> = ["mail", "mail.bulk"]
 
+const unique_keys: List<UniqueKey?> = [none, "a", "a", "ab"]
+
 // Takes one random step in both, and returns who took it.
-fn step(edit state: State, edit model: Model, edit rng: random.Rng, now: Moment) -> Text {
+fn step(
+  edit state: State,
+  edit model: Model,
+  edit rng: random.Rng,
+  now: Moment,
+  has_keys: Bool,
+) -> Text {
   if rng.below(50) == 0 {
     model.restart(now)
     return ""
@@ -187,10 +216,16 @@ fn step(edit state: State, edit model: Model, edit rng: random.Rng, now: Moment)
     kind = kind_names[rng.below(2)]
     priority = Priority([0, 1, 50, 100][rng.below(4)])
     max_attempts = MaxAttempts(1 + rng.below(4))
-    new = NewJob { kind, payload: json.encode_raw(1), priority, max_attempts }
-    _ = queue.submit(edit state, id_of(model.jobs.size), new, "shop", now)
-    model.jobs.push(ModelJob { kind, priority, allowed: max_attempts, since: now })
-    "shop"
+    unique_key = if has_keys { unique_keys[rng.below(unique_keys.size)] } else { none }
+    producer = if has_keys and rng.below(4) == 0 { "blog" } else { "shop" }
+    new = NewJob { kind, payload: json.encode_raw(1), priority, max_attempts, unique_key }
+    found = queue.already_waiting(state, new, producer).map(((id, _)) => copy id)
+    if found is none {
+      _ = queue.submit(edit state, id_of(model.jobs.size), new, producer, now)
+    }
+
+    expect found == model.submit(new, producer, now).map(at => id_of(at))
+    producer
   } else if roll < 6 {
     kinds = kind_names.filter(_ => rng.below(4) > 0)
     lease_time = [1s, 10s, 5m, 24h, 24h][rng.below(5)]
@@ -267,6 +302,7 @@ fn expect_same(state: State, model: Model) {
   for at, modeled in model.jobs {
     job = views.of_job(id_of(at), state.jobs.get(id_of(at)) else panic("a job was lost"))
     expect job.state == modeled.stage and job.lease == modeled.lease
+    expect job.priority == modeled.priority and job.unique_key == modeled.unique_key
     expect job.attempts_left == modeled.allowed - modeled.failures
     expect job.ready_at == if modeled.stage == :waiting { some(modeled.since) } else { none }
   }
@@ -294,7 +330,7 @@ fn expect_same_histories(state: State, model: Model) {
   }
 }
 
-fn run_both(seed: Int, has_incidents: Bool) -> (State, Model) {
+fn run_both(seed: Int, has_incidents: Bool, has_keys: Bool = false) -> (State, Model) {
   var rng = random.new(seed), state = State {}, model = Model {}, now = Moment.epoch()
   for _ in 0..600 {
     now += if rng.below(200) == 0 { 55m } else { [0s, 0s, 1s, 10s][rng.below(4)] }
@@ -302,7 +338,7 @@ fn run_both(seed: Int, has_incidents: Bool) -> (State, Model) {
     caller = if has_incidents and rng.below(8) == 0 {
       intervene(edit state, edit model, edit rng, now)
     } else {
-      step(edit state, edit model, edit rng, now)
+      step(edit state, edit model, edit rng, now, has_keys)
     }
 
     expect_same(state, model)
@@ -328,4 +364,9 @@ test "it does so too while an operator steps in" {
   (_, model) = run_both(each(0..20), has_incidents: true)
   expect model.jobs.any(job => job.has_met_hold and not job.history.is_empty())
   expect model.jobs.any(job => job.history.any(attempt => attempt.outcome == :stopped))
+}
+
+test "it does so too when submissions have unique keys" {
+  (_, model) = run_both(each(0..20), has_incidents: true, has_keys: true)
+  expect model.jobs.count(job => job.unique_key == "a") > 4
 }

@@ -17,20 +17,16 @@ pub data NewJob is Json {
   unique_key: UniqueKey? = none,
 }
 
-// The job that stands for a submission. Unless it's new, it was already waiting.
-pub data Submission { id: Text, job: Job, is_new: Bool }
-
-// `id` is only used if a job is made.
-pub fn submit(edit state: State, id: Str, new: NewJob, producer: Str, now: Moment) -> Submission {
+pub fn submit(edit state: State, id: Str, new: NewJob, producer: Str, now: Moment) -> Job {
   claim succeeds
     == ((old state).kinds.row(new.kind) is not none or (old state).kinds.count_in(:all) < 10_000)
-  claim if succeeds and result.is_new {
-    state.jobs.row(id) == result.job
-      and result.job.kind == new.kind
-      and result.job.priority == new.priority
-      and result.job.max_attempts == new.max_attempts
-      and result.job.unique_key == new.unique_key
-      and result.job.status == :waiting(now)
+  claim if succeeds {
+    state.jobs.row(id) == result
+      and result.kind == new.kind
+      and result.priority == new.priority
+      and result.max_attempts == new.max_attempts
+      and result.unique_key == new.unique_key
+      and result.status == :waiting(now)
       and state.payloads.row(id) is some(payload)
       and payload == new.payload.text()
   }
@@ -38,8 +34,6 @@ pub fn submit(edit state: State, id: Str, new: NewJob, producer: Str, now: Momen
   if not state.kinds.has(new.kind) and state.kinds.size() >= max_kinds {
     fail error.conflict("There are already {max_kinds} kinds of job.", code: "too_many_kinds")
   }
-
-  if already_waiting(state, new, producer) is some(found) { return found }
 
   var kind = state.kinds.get(new.kind) else Kind {}
   kind.submitted += 1
@@ -59,17 +53,18 @@ pub fn submit(edit state: State, id: Str, new: NewJob, producer: Str, now: Momen
 
   state.jobs.insert(id, job)
   state.payloads.insert(id, new.payload.text())
-  Submission { id, job, is_new: true }
+  job
 }
 
-// The producer is shown the job that's found, so another producer's is never a match.
-fn already_waiting(state: State, new: NewJob, producer: Str) -> Submission? {
+// Returns the waiting job that makes this submission needless, with its id. The producer is shown
+// that job, so another producer's is never a match.
+pub fn already_waiting(state: State, new: NewJob, producer: Str) -> (Text, Job)? {
   key = try new.unique_key
   id = try state.earliest_waiting(new.kind, producer, key)
   job = state.jobs.get(id) else panic("a job in an index is there")
   is_same_chore = job.kind == new.kind and job.producer == producer and job.unique_key == key
   if not is_same_chore or job.stage() != :waiting { panic("a job is as its index says") }
-  Submission { id, job, is_new: false }
+  (id, job)
 }
 
 pub fn payload_of(state: State, id: Str) -> RawJson {

@@ -11,6 +11,19 @@ test "at the limit on kinds, only a new kind is refused" {
   }
 }
 
+test "of waiting jobs that share a key, the earliest by date matches, and then the first to arrive" {
+  var state = State {}
+  now = Moment.epoch()
+  new = NewJob { ..new_job("mail"), unique_key: "key" }
+  set_back = each(0ms, 1ms)
+  _ = submit(edit state, "a", new, "shop", now)
+  _ = park(edit state, "a", now)
+  _ = submit(edit state, "b", new, "shop", now - set_back)
+  _ = revive(edit state, "a", now + 1s)
+  (id, _) = already_waiting(state, new, "shop") else panic("both are waiting")
+  expect id == if set_back == 0ms { "a" } else { "b" }
+}
+
 test "an attempt is leased until the moment that its lease ends" {
   var state = State {}
   now = Moment.epoch()

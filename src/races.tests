@@ -4,7 +4,7 @@ import time
 import server/scenarios { checkpoint, move_clock, wait }
 import ./clients {
   claim_job, client, history, hold, is_paused, park, park_many, pause, release, report, revive,
-  show, show_kind, submit, submit_mail, token_settings,
+  show, show_kind, submit, submit_keyed, submit_mail, token_settings,
 }
 import ./main
 
@@ -110,6 +110,23 @@ test "a claim that meets a hold either gets nothing or is excused" {
       expect replies[1].status() == 204
     } else {
       expect report(replies[1], "temporary_failure").int_at("attempts_left") == 5
+    }
+  })
+}
+
+test "a submission that meets a claim gets the job only while that's still waiting" {
+  with_server(() => {
+    first = submit_keyed()
+    replies = simulate(only: [], () => tasks.map_index(2, at => {
+      if at == 0 { submit_keyed() } else { claim_job(["mail"]) }
+    }))
+
+    expect replies[1].text_at("id") == first.text_at("id")
+    waiting = show_kind("mail").int_at("counts.waiting")
+    if replies[0].status() == 200 {
+      expect replies[0].body == first.body and waiting == 0
+    } else {
+      expect replies[0].status() == 201 and waiting == 1
     }
   })
 }

@@ -3,6 +3,7 @@ import error
 import json { Json }
 import settings
 import server/http { Created, Reply, Request, Response }
+import server/saved_state { Tx }
 import server/verbs { Verbs }
 import ./access { Operator, Producer, Reader, Worker }
 import ./batches { Filter }
@@ -35,11 +36,17 @@ pub fn add_routes(edit router: http.Router<Text>) {
 }
 
 fn submit(producer: Producer, request: Request, new: NewJob) -> Response {
-  database.write(request, producer.caller, (state, tx) => {
-    submission = queue.submit(edit state, tx.new_id(), new, tx.user_id, tx.now)
-    view = views.of_job(submission.id, submission.job)
-    if submission.is_new { Created(view).respond() } else { http.json_of(200, view) }
-  })
+  database.write(request, producer.caller, (state, tx) => take_submission(edit state, edit tx, new))
+}
+
+fn take_submission(edit state: State, edit tx: Tx, new: NewJob) -> Response {
+  if queue.already_waiting(state, new, tx.user_id) is some((id, job)) {
+    return http.json_of(200, views.of_job(id, job))
+  }
+
+  id = tx.new_id()  // This saves the store's counter, so a match mustn't take one.
+  job = queue.submit(edit state, id, new, tx.user_id, tx.now)
+  Created(views.of_job(id, job)).respond()
 }
 
 fn show_job(reader: Reader, request: Request, id: Str) -> JobView {
