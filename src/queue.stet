@@ -59,6 +59,8 @@ pub fn submit(edit state: State, id: Str, new: NewJob, producer: Str, now: Momen
 // Returns the waiting job that makes this submission needless, with its id. The producer is shown
 // that job, so another producer's is never a match.
 pub fn already_waiting(state: State, new: NewJob, producer: Str) -> (Text, Job)? {
+  claim if result is some((id, job)) { state.jobs.row(id) == job and job.producer == producer }
+
   key = try new.unique_key
   id = try state.earliest_waiting(new.kind, producer, key)
   job = state.jobs.get(id) else panic("a job in an index is there")

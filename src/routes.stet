@@ -40,6 +40,20 @@ fn submit(producer: Producer, request: Request, new: NewJob) -> Response {
 }
 
 fn take_submission(edit state: State, edit tx: Tx, new: NewJob) -> Response {
+  claim if succeeds { result.status is 200 | 201 }
+  claim if succeeds and result.status == 200 { identical(state, old state) }
+  claim if succeeds and new.unique_key is none { result.status == 201 }
+
+  // No chore is swallowed: a job that has yet to start will do it.
+  claim if succeeds {
+    any id: Text {
+      state.jobs.row(id) is some(job)
+        and job.status is :waiting(_)
+        and job.kind == new.kind
+        and job.unique_key == new.unique_key
+    }
+  }
+
   if queue.already_waiting(state, new, tx.user_id) is some((id, job)) {
     return http.json_of(200, views.of_job(id, job))
   }
