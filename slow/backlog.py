@@ -1,6 +1,6 @@
 #!/usr/bin/env python3
-"""Checks that trials stay quick behind 300,000 jobs, that parking and reviving them all holds up no
-claim for long, and that a restart excuses 20,000 leases.
+"""Checks that submissions and trials stay quick behind 300,000 jobs, that parking and reviving them
+all holds up no claim for long, and that a restart excuses 20,000 leases.
 
 It takes a few minutes. Run it as `PROGRAM=tmp/main PORT=8099 slow/backlog.py`.
 """
@@ -12,6 +12,7 @@ import subprocess
 import tempfile
 import threading
 import time
+import uuid
 from concurrent.futures import ThreadPoolExecutor
 
 BACKLOG = 300_000
@@ -61,9 +62,11 @@ def start(data):
     raise AssertionError("the server didn't start")
 
 
-def submit(kind):
-    producer = random.choice(PRODUCERS)
-    return call(producer, "POST", "/jobs", {"kind": kind, "payload": 1, "max_attempts": 1})["id"]
+def submit(kind, producer=None, key=None):
+    """Unless a key is given, the job has a new one of the longest size."""
+    key = key or uuid.uuid4().hex.rjust(200, "k")
+    job = {"kind": kind, "payload": 1, "max_attempts": 1, "unique_key": key}
+    return call(producer or random.choice(PRODUCERS), "POST", "/jobs", job)["id"]
 
 
 def claim(kind):
@@ -127,6 +130,21 @@ def check_batches():
     assert longest < 1
 
 
+def check_submissions(waiting_ids):
+    matching = making = 0
+    for job_id in waiting_ids:
+        job = call("olga", "GET", f"/jobs/{job_id}")
+        began = time.monotonic()
+        assert submit("mail", job["producer"], job["unique_key"]) == job_id
+        matched = time.monotonic()
+        assert submit("mail", job["producer"]) > job_id
+        matching += (matched - began) / len(waiting_ids)
+        making += (time.monotonic() - matched) / len(waiting_ids)
+    print(f"on average, a match took {matching * 1000:.1f} ms and a new job {making * 1000:.1f} ms")
+    assert matching < 0.02 and making < 0.02
+    assert call("olga", "GET", "/kinds/mail")["submitted"] == BACKLOG + len(waiting_ids)
+
+
 with tempfile.TemporaryDirectory() as data:
     server = start(data)
     try:
@@ -145,6 +163,7 @@ with tempfile.TemporaryDirectory() as data:
         time.sleep(31)
         check_trial(ids[10])
         check_batches()
+        check_submissions(ids[::300])
     finally:
         server.kill()
         server.wait()

@@ -69,9 +69,10 @@ def check_settings():
 
 def check_largest_requests():
     kinds = [f"k{number:099}" for number in range(100)]
-    largest = filled({"kind": kinds[-1]}, "payload", MAX_BODY)
+    largest = filled({"kind": kinds[-1], "unique_key": "k" * 200}, "payload", MAX_BODY)
     call("shop", "POST", "/jobs", filled(largest, "payload", MAX_BODY + 1), status=413)
     job_id = call("shop", "POST", "/jobs", largest, status=201)["id"]
+    assert call("shop", "POST", "/jobs", largest)["id"] == job_id
     job = call("wes", "POST", "/claims", {"kinds": kinds}, key="largest")
     assert job["payload"] == largest["payload"]
     assert call("wes", "POST", "/claims", {"kinds": kinds}, key="largest") == job
