@@ -22,14 +22,15 @@ A write is on disk before it's answered. In another shell, take a job from start
     as operator /jobs/$id/attempts
     as operator /totals
 
-On data from before operators could hold a kind, the first start builds indexes, and no kind is held.
-That needs room on the disk, and about 5 seconds for 300,000 jobs. The older program can't open the
-data once this one has used it, so take a backup first.
+On an older program's data, the first start builds indexes. That needs room on the disk, and up to
+about 5 seconds for 300,000 jobs. Jobs from before `unique_key` have none, and kinds from before holds
+aren't held. The older program may not open the data once this one has used it, and won't once a job
+has a `unique_key`, so take a backup first.
 
 ## The API
 | Request | Who | What it does |
 |-|-|-|
-| `POST /jobs` | producer | Submits `kind` and `payload` (any JSON). It may have `priority` (0 to 100, highest first, default 50) and `max_attempts` (1 to 100, default 5) |
+| `POST /jobs` | producer | Submits `kind` and `payload` (any JSON). It may have `priority` (0 to 100, highest first, default 50), `max_attempts` (1 to 100, default 5) and `unique_key` (1 to 200 bytes). It's 201 with a new job, or 200 with one that was waiting (The two keys, below) |
 | `GET /jobs/ID` | its producer, operator | Shows a job, with its payload |
 | `POST /claims` | worker | Claims one job of up to 100 `kinds`, for `lease_seconds` (up to a day, default 300). It's 204 if none can go out |
 | `PUT /jobs/ID/attempts/N` | its worker | Reports an `outcome` of `success`, `temporary_failure` or `permanent_failure`, with an optional `message`. N is the claim's `lease.attempt` |
@@ -52,7 +53,37 @@ simply be sent again.
 
 When the disk is full, submissions, claims and operators' changes get 507. Running jobs still end, by
 a report or by their lease running out, for as long as the store's reserve lasts. But a report whose
-`message` is over 500 bytes may get 507, so send it again with a shorter one.
+`message` is over 500 bytes may get 507, so send it again with a shorter one. A submission that matches
+a waiting job has nothing to save, so it can still get 200, unless it has an `Idempotency-Key`.
+
+## The two keys
+| | `Idempotency-Key` header | `unique_key` field |
+|-|-|-|
+| Use it when | you may send one request again, as after a timeout | several requests ask for one chore, and one run will do |
+| It names | the request, so use a new one for each edit | the chore, such as `product-7`, so use the same one each time |
+| It lasts | for a day, whatever becomes of the job | while the job is waiting |
+| A second submission gets | the first reply, as it was then | 200 with the waiting job, as it is now |
+
+A submission may have both. If a retry mustn't run the chore twice, it needs an `Idempotency-Key`,
+since the first job may have started by then.
+
+A submission with a `unique_key` makes no job if the same producer has one of that kind waiting with
+exactly that key, ready or not. Here the second gets the first one's job:
+
+    for _ in 1 2; do
+      as producer /jobs --json '{"kind":"reindex","payload":7,"unique_key":"product-7"}'
+    done
+    as operator /kinds/reindex
+
+- **The waiting job doesn't change.** It keeps its payload, priority, attempts and place in line, even
+  if it's waiting out an hour's delay. The new payload is dropped, though the submission still has to
+  be valid. So have the payload say what to work on, and let the worker read the current data.
+- **A running, done or parked job is no match,** since a running one may have read the old data. So
+  the key isn't a lock, and two jobs that share one can run at the same time.
+- **Another producer's job is no match,** since a producer is never shown one.
+- **Retries and revivals pay no heed to the key,** so several waiting jobs can come to share one. A
+  submission then gets the earliest submitted.
+- A job has its `unique_key` wherever it's shown. If the field is missing or `null`, the job has none.
 
 ## Retries and pauses
 - **Retries.** After a temporary failure a job waits 10 seconds, then twice as long each time, up to
@@ -141,7 +172,7 @@ put them back in line:
   reopens, its hopeless jobs can pause it again, until an operator parks them.
 - **Claims wait for a call for many jobs.** A full one takes about 0.15 seconds behind 300,000 jobs.
   That grows with how many producers and different counts of `attempts` the kind's jobs have, and was
-  up to about half a second with 2,000 producers.
+  up to about half a second with 2,000 producers, or 0.7 if every job has a 200-byte `unique_key`.
 - **A hold lasts until it's released,** and the kind's waiting jobs pile up meanwhile.
 - **Each paused kind can tie up one worker.** A trial is as urgent as its kind's most urgent ready
   job, so slow trials can keep a worker from its healthy kinds for a whole outage. Run more workers
@@ -161,8 +192,8 @@ don't rule out a request being refused for a full disk, or a panic, which saves 
 No route or background task can break these (`State.rules` in src/state.stet). They are also checked
 before each change is saved.
 - **Jobs.** No job is removed. Each is saved with a payload, and neither that nor its kind, priority,
-  `max_attempts`, producer or time of submission ever changes. It starts only when it's waiting and
-  its delay is over, and one that's done never changes.
+  `max_attempts`, `unique_key`, producer or time of submission ever changes. It starts only when it's
+  waiting and its delay is over, and one that's done never changes.
 - **Attempts.** A new or revived job has all of its attempts, and nothing else gives any back. A
   failure costs exactly one, unless its attempt overlapped a pause or a hold, or its lease ran out in
   downtime. Nothing else costs any. A job is parked for `too_many_failures` only when it has none
@@ -201,8 +232,10 @@ as the server runs, so they aren't proved of data that an earlier build saved.
 ### Proved of one function
 That these are called when they should be, with the right inputs, and that the routes send what they
 return, is only tested. So it isn't proved that a kind which mostly fails does get paused.
-- A submission is taken unless it would pass the limit on kinds. It's saved with the kind, priority,
-  `max_attempts` and payload that were sent, and is ready at once. Any parked job can be revived.
+- A submission that matches no job is taken unless it would pass the limit on kinds. It's saved with
+  the kind, priority, `max_attempts`, `unique_key` and payload that were sent, and is ready at once.
+  Any parked job can be revived.
+- A submission that gets 200 changes no job and no count. One with no `unique_key` never gets 200.
 - A report from a lease's worker that comes in time is taken, with its outcome and message. No other
   report changes anything.
 - An attempt that isn't excused starts a pause just when the numbers above say so. A reopened kind
@@ -219,6 +252,12 @@ The proofs lean on these checks, each of which panics if it fails: the job that 
 and its kind isn't held and may start it, a lease that fell due has ended, a trial that ends is the
 one that its kind names, and a job with no attempts left is parked.
 
+Every submission that's accepted leaves a waiting job of its kind, with its `unique_key` if it has one.
+That's proved, but for a 200 it leans on a check on every call: the job that the index gave is
+waiting, and has the submission's kind, key and producer. A repeat with an `Idempotency-Key` only gets
+its first reply, so its job may have run since. That a new job doesn't double one that's waiting is
+checked against the same index before each change is saved.
+
 A call for many jobs changes only jobs that match. Each one that the index gives is checked against
 the filter on every call, and that check is proved to mean what the table above says. That only an
 operator parks a job for `operator` is checked before each change is saved.
@@ -231,8 +270,9 @@ against the index of waiting jobs before each change is saved, and a claim that 
 - Which job goes next, as for an odd-numbered trial, that a job which can go out does, and that a
   lease which has run out is taken back promptly. The tests compare the queue with a plain model,
   and run scenes on the server.
-- That a trial is claimed quickly behind 300,000 jobs, and that parking or reviving them holds up no
-  claim for a second (slow/backlog.py, which is run by hand).
+- That a submission finds a waiting job with its `unique_key` if there is one, and the earliest.
+- That a submission and a trial's claim are quick behind 300,000 jobs, and that parking or reviving
+  them holds up no claim for a second (slow/backlog.py, which is run by hand).
 - That a call for many jobs is saved whole or not at all, which is the store's job, and the order in
   which revived jobs go out.
 - That the commands on this page run as shown (test/readme.sh).
@@ -240,7 +280,7 @@ against the index of waiting jobs before each change is saved, and a claim that 
 - That a repeated submission, claim or call for many jobs is done once, and that a repeated claim
   gets 409 after its lease has ended.
 - Who may call each route, that a producer's other requests don't show another's job, and that
-  payloads, messages and tokens stay out of the log.
+  payloads, unique keys, messages and tokens stay out of the log.
 - That nothing is lost or doubled by a crash, a bad disk or callers who race, and that no request
   panics. The tests simulate faults, send generated requests, and drive the built program with many
   workers at once.
