@@ -186,7 +186,8 @@ put them back in line:
 
 ## What's proved, and what's tested
 The proofs take the store's library on trust, and "now" is the date on the machine's clock. They
-don't rule out a request being refused for a full disk, or a panic, which saves nothing and gets 500.
+don't rule out a request being refused for a full disk or for taking too long, or a panic, which saves
+nothing and gets 500.
 
 ### Proved of every change
 No route or background task can break these (`State.rules` in src/state.stet). They are also checked
@@ -200,8 +201,7 @@ before each change is saved.
   left.
 - **Downtime.** A lease from an earlier run, whose time was up at the server's start, costs no
   attempt. Unless it was a trial, it changes neither its kind's recent attempts nor whether that is
-  paused. This goes by the start that's saved with the change. That it's the real one is only
-  tested.
+  paused. That the server records the right time for its start is only tested.
 - **Holds.** A held kind starts no job. An attempt that overlaps a hold costs no attempt, and unless
   it was a trial, changes neither its kind's recent attempts nor whether that is paused. A hold or a
   release changes nothing about the kind's pause, trials, recent attempts or counts.
@@ -211,11 +211,11 @@ before each change is saved.
   that it had already used up, and after an hour at most.
 - **Leases.** A lease goes to the caller who asked. It ends only by that worker's report before its
   time is up, as `lease_expired` once it is, or as `stopped` when its job is parked for `operator`.
-- **Pauses.** A kind is paused only as one of its attempts fails. It then starts only trials, and has
-  at most one running. A trial goes out no sooner than 30 seconds after the pause or the last failed
-  trial. The kind reopens when its trial succeeds, and in no other way. A worker may still be busy
-  with a trial whose lease has run out or been stopped. Each pause's trials are numbered from 1, with
-  no gaps.
+- **Pauses.** A kind is paused only as one of its attempts fails. It then starts only trials, one at a
+  time, though attempts from before the pause may still be running. A trial goes out no sooner than 30
+  seconds after the pause or the last failed trial. The kind reopens when its trial succeeds, and in
+  no other way. A worker may still be busy with a trial whose lease has run out or been stopped. Each
+  pause's trials are numbered from 1, with no gaps.
 - **Histories.** An attempt that ends adds one row, nothing else adds any, and none is ever changed.
   The row has that attempt's lease, the time it was ended, an outcome that fits what became of the
   job, and whether it was excused for a pause, a hold, downtime or being stopped.
@@ -232,39 +232,44 @@ as the server runs, so they aren't proved of data that an earlier build saved.
 ### Proved of one function
 That these are called when they should be, with the right inputs, and that the routes send what they
 return, is only tested. So it isn't proved that a kind which mostly fails does get paused.
-- A submission that matches no job is taken unless it would pass the limit on kinds. It's saved with
-  the kind, priority, `max_attempts`, `unique_key` and payload that were sent, and is ready at once.
-  Any parked job can be revived.
+- A new job is refused only if it would pass the limit on kinds. It's saved with the kind, priority,
+  `max_attempts`, `unique_key` and payload that were sent, and is ready at once.
+- After a submission is accepted, some job of its kind is waiting, with its `unique_key` if it has
+  one. That a 201 always means a new job is only tested. A repeat with an `Idempotency-Key` just gets
+  its first reply, so its job may have run since.
 - A submission that gets 200 changes no job and no count. One with no `unique_key` never gets 200.
 - A report from a lease's worker that comes in time is taken, with its outcome and message. No other
   report changes anything.
 - An attempt that isn't excused starts a pause just when the numbers above say so. A reopened kind
   has a clean record, and attempts from before the pause don't count against it.
 - Any kind that exists can be held or released. Any waiting or running job can be parked, and no other.
+  Any parked job can be revived.
 - A call for many jobs changes at most 1,000, and the kind's count of parked jobs moves by its
   `changed`. That it finds all of the earliest matches, and that `more` is right, is only tested.
 - The totals are the sums of the kinds' counts.
-- What a producer gets from `GET /jobs/ID`, even a refusal, is the same whether or not another
-  producer's job exists (src/privacy.stet). That says nothing of timing, or of other routes.
+- What a producer gets from `GET /jobs/ID`, even a refusal, doesn't depend on another producer's job
+  or its payload (src/privacy.stet). The proof doesn't cover that job's history, the kinds' counts,
+  timing or other routes.
 
 ### Checked at run time
-The proofs lean on these checks, each of which panics if it fails: the job that was picked is ready
-and its kind isn't held and may start it, a lease that fell due has ended, a trial that ends is the
-one that its kind names, and a job with no attempts left is parked.
+These aren't proved. They're checked on every call, and a request that broke one would save nothing.
 
-Every submission that's accepted leaves a waiting job of its kind, with its `unique_key` if it has one.
-That's proved, but for a 200 it leans on a check on every call: the job that the index gave is
-waiting, and has the submission's kind, key and producer. A repeat with an `Idempotency-Key` only gets
-its first reply, so its job may have run since. That a new job doesn't double one that's waiting is
-checked against the same index before each change is saved.
+The proofs above lean on these checks:
+- The job that's picked for a claim is ready, and no hold or pause forbids it.
+- A lease that's taken back has run out.
+- A trial that ends is its kind's current trial.
+- A job with no attempts left is parked.
+- The job that a submission gets with a 200 is waiting, and has that submission's kind, `unique_key`
+  and producer.
 
-A call for many jobs changes only jobs that match. Each one that the index gives is checked against
-the filter on every call, and that check is proved to mean what the table above says. That only an
-operator parks a job for `operator` is checked before each change is saved.
-
-That each even-numbered trial goes to the job that has been ready longest isn't proved. It's checked
-against the index of waiting jobs before each change is saved, and a claim that broke it would get
-500.
+These rules are checked too:
+- A submission makes no job while its producer has one waiting with the same kind and `unique_key`.
+  The check uses the same search as the submission, so it can't catch a job that the search misses.
+- A call for many jobs changes only jobs that match. The check is proved to pass no job that the
+  filters rule out.
+- Only an operator parks a job for `operator`.
+- Each even-numbered trial goes to the job that has been ready longest, going by the same index of
+  waiting jobs that picked it.
 
 ### Only tested
 - Which job goes next, as for an odd-numbered trial, that a job which can go out does, and that a
