@@ -62,3 +62,48 @@ Two slips, planted in a copy, passed the proofs of `take_submission` and `hides_
 Neither is in the program, but README.md should say where those proofs stop.
 - A submission replied 201 with a wrong id and saved nothing, when a job of its kind and key was waiting.
 - `GET /jobs/ID` showed a producer its kind's count of jobs, and a part of another job's history.
+
+## 2027-01-06, at 8735dd3 (a second look at the same code)
+No new bug. The one above is still open.
+
+### For the owner to decide
+Each was seen in a run. None breaks a written rule, but each could hurt a user.
+1. **README.md's commands for a bad batch miss running jobs past the first 100.** With 2,500 broken
+   jobs, 150 of them running, the commands left 50 running, since they read one page of the list. Once
+   those failed, they were back in line in the released kind. The last command also revived a later job
+   of that producer's, which a permanent failure had parked.
+2. **A filter in the URL can be ignored without a word.** `POST /kinds/q/park?producer=blog` with `{}`
+   parked `shop`'s three jobs as well as `blog`'s two. `GET /jobs?state=waiting` lists every kind if
+   `kind` is empty or misspelled, and ignores `producer`. README.md feeds such a list to a loop that
+   parks. A misspelled filter in a body gets 400.
+3. **A disk that refuses every write parks jobs whose work succeeded.** On the simulated disk, twelve
+   jobs with `max_attempts` 1 reported `success` in time, and got 507. Their 60-second leases ran out,
+   while `/healthz` gave 200. When the disk came back, ten were parked and the kind paused. Had the
+   server been down for that time, all twelve would have been excused.
+4. **A job can be parked though no worker ever saw it.** A worker sent 30 claims, and hung up on each
+   without reading the reply or retrying. Ten jobs with `max_attempts` 1 were parked, and the kind paused.
+5. **One broken worker can pause a healthy kind.** It failed ten jobs at once while another worker had
+   50 out. All 50 then succeeded, and the kind was still paused, waiting for its trial.
+6. **A report can be refused for its message alone.** A `success` got 400 when its `message` had half of
+   a surrogate pair, as when JavaScript cuts a text inside an emoji. A payload may have one.
+7. **A briefly fast clock forgets `Idempotency-Key`s.** The simulated clock was two days fast for five
+   minutes. Once it was put right, a five-minute-old submission was sent again, and made a second job.
+8. **The log doesn't say which kind an operator held, released or parked.** Its line reads
+   `POST /kinds/:name/hold caller operator on -`, and the API doesn't show who held a kind either.
+
+### Tried, with no bug found
+- Data from four earlier builds (f0266a0, 7f18050, e159abf and b43ec33), after a kill and a clean stop.
+  Jobs, histories, pauses, leases, repeats and the order of claims all carried over. Going back either
+  worked or was refused with the data unharmed.
+- An upgrade of 300,000 jobs that was interrupted four times. Leases that ran out meanwhile were excused.
+- Working off those 300,000, and then running 90,000 jobs under one `unique_key`, with no slowing down.
+- 100,000 leases that ended within a second. All were taken back in 20 seconds, while submissions took
+  about 2 ms.
+- 3 GB of payloads, 3,000 callers at once, and 250 KB payloads with 256 MB of memory. None was refused.
+  450,000 empty polls with an `Idempotency-Key` each added 145 MB to the data.
+- 15 stops by SIGTERM or SIGINT while busy, where each of 20,202 jobs ran once. Copies of the live data
+  all opened. A flipped bit in a file gave no wrong job, only a 500 or a refusal to start.
+- Odd `Idempotency-Key`s, kinds' names in paths, attempts' numbers and bodies. Tokens that were added,
+  renamed or malformed, and names that swapped roles across a restart.
+- In scenes: 3,000 failed trials of one job through ten power cuts, a clock set back by 50 seconds, and
+  on a full disk, 1,500 reports and callers with 255-byte names.
