@@ -31,6 +31,7 @@
 17. Every submission that's accepted leaves a waiting job of its kind, with its `unique_key` if it has
     one. A repeat with an `Idempotency-Key` is the same submission, so its job may have run since.
 18. A submission makes no job while its producer has one waiting with the same kind and `unique_key`.
+19. A request with a filter that its route doesn't take changes nothing, and lists nothing.
 
 ## Other rules
 - Of ready jobs with the same priority, the one that has been ready longest goes first. A retried or
@@ -68,6 +69,8 @@
 - A call for many jobs changes at most 1,000, the earliest submitted first. A filter that's `null`
   gets 400, and so does a call with no body, so that a slip can't match every job. A `producer` that
   nobody has, or a range of times that's empty, matches no job.
+- By rule 19, a `GET` with a body gets 400, except at `/healthz`. Its body can't be read, so one of two
+  bytes is taken for `{}`, and let through.
 - Any parked job can be revived, whatever parked it. Its delays start over, and its attempts' numbers
   go on from where they were.
 - A submission that matches several waiting jobs gets the earliest submitted, ready or not. Retries

@@ -51,6 +51,11 @@ remembered for a day. Use a new key for each poll. A claim that's sent again get
 as long as that lasts, and 409 `lease_ended` once it has run out or been reported on. A report can
 simply be sent again.
 
+A query name that its route doesn't take gets 400, and nothing changes. Lists take `cursor` and `limit`,
+and `GET /jobs` also takes `state` and a `kind` that isn't empty. No other route takes any, though
+`/healthz` ignores its query. A hold, a release, or a park or revival of one job gets 400 unless its
+body is empty or `{}`. A caller who may not use the route gets 401 or 403 first.
+
 When the disk is full, submissions, claims and operators' changes get 507. Running jobs still end, by
 a report or by their lease running out, for as long as the store's reserve lasts. But a report whose
 `message` is over 500 bytes may get 507, so send it again with a shorter one. A submission that matches
@@ -282,6 +287,7 @@ These rules are checked too:
   which revived jobs go out.
 - That the commands on this page run as shown (test/readme.sh).
 - The fields of the replies, and the defaults and limits of the requests.
+- That every route refuses a filter that it doesn't take, in the query or in the body.
 - That a repeated submission, claim or call for many jobs is done once, and that a repeated claim
   gets 409 after its lease has ended.
 - Who may call each route, that a producer's other requests don't show another's job, and that

@@ -6,6 +6,7 @@ import server/config
 import server/http { SignedIn }
 import server/verbs
 import ./job { Job }
+import ./strict
 
 pub type Role = producer | worker | operator
 
@@ -45,12 +46,16 @@ pub fn Tokens.sign_in(self, request: http.SignInRequest) -> auth.SignIn<Text> {
 
 fn has_role(caller: SignedIn<Text>, role: Role) -> Bool { caller.role == Int(role) }
 
+// A caller's request is checked after their role, so that one who may not use a route gets 403.
+pub data Asked { request: http.Request }
+
 pub check Producer { pub caller: SignedIn<Text> }
 
 pub Producer is verbs.Caller<Text> {
   checks = ["producer"]
-  fn admit(take by: SignedIn<Text>, _given: (), edit _tx: verbs.NoDatabase) -> Producer {
+  fn admit(take by: SignedIn<Text>, given: Asked, edit _tx: verbs.NoDatabase) -> Producer {
     if not has_role(by, :producer) { fail error.forbidden() }
+    strict.check_request(given.request)
     Producer { caller: by }
   }
 }
@@ -59,8 +64,9 @@ pub check Worker { pub caller: SignedIn<Text> }
 
 pub Worker is verbs.Caller<Text> {
   checks = ["worker"]
-  fn admit(take by: SignedIn<Text>, _given: (), edit _tx: verbs.NoDatabase) -> Worker {
+  fn admit(take by: SignedIn<Text>, given: Asked, edit _tx: verbs.NoDatabase) -> Worker {
     if not has_role(by, :worker) { fail error.forbidden() }
+    strict.check_request(given.request)
     Worker { caller: by }
   }
 }
@@ -69,8 +75,9 @@ pub check Operator { pub caller: SignedIn<Text> }
 
 pub Operator is verbs.Caller<Text> {
   checks = ["operator"]
-  fn admit(take by: SignedIn<Text>, _given: (), edit _tx: verbs.NoDatabase) -> Operator {
+  fn admit(take by: SignedIn<Text>, given: Asked, edit _tx: verbs.NoDatabase) -> Operator {
     if not has_role(by, :operator) { fail error.forbidden() }
+    strict.check_request(given.request)
     Operator { caller: by }
   }
 }
@@ -80,8 +87,9 @@ pub check Reader { pub caller: SignedIn<Text> }
 
 pub Reader is verbs.Caller<Text> {
   checks = ["producer or operator"]
-  fn admit(take by: SignedIn<Text>, _given: (), edit _tx: verbs.NoDatabase) -> Reader {
+  fn admit(take by: SignedIn<Text>, given: Asked, edit _tx: verbs.NoDatabase) -> Reader {
     if not has_role(by, :producer) and not has_role(by, :operator) { fail error.forbidden() }
+    strict.check_request(given.request)
     Reader { caller: by }
   }
 }

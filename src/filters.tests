@@ -146,3 +146,35 @@ test "every route refuses each name that it doesn't take, in the query or in the
     expect caller.call(method, target, usual.body).status() is 200 | 201
   })
 }
+
+test "a change to one job or kind takes only an empty body or an empty object" {
+  with_server(() => {
+    id = submit("mail")
+    olga = client("olga")
+    allowed = each("", "\{}", " \{ }\n")
+    for path in [
+      "/kinds/mail/hold",
+      "/kinds/mail/release",
+      "/jobs/{id}/park",
+      "/jobs/{id}/revive",
+    ] {
+      for body in ["null", "[]", `""`, " ", "\{", "\{}\{}", "producer=blog", `{"producer":null}`] {
+        expect olga.post(path, body).status() == 400
+        expect client("wes").post(path, body).status() == 403
+      }
+
+      expect olga.post(path, allowed).status() == 200
+    }
+  })
+}
+
+test "a name is judged as it's decoded, with or without a value" {
+  with_server(() => {
+    olga = client("olga")
+    for kind in ["mail", "sms"] { _ = submit(kind) }
+    expect olga.get("/jobs?&state=waiting&&%6bind=sms&").int_at("items.size") == 1
+    for filter in ["kind", "producer", "%zz=1", "kind+=sms", "kind=sms&kind=", "?kind=sms"] {
+      expect olga.get("/jobs?state=waiting&{filter}").status() == 400
+    }
+  })
+}

@@ -11,6 +11,7 @@ import ./job { KindName, Outcome, Stage }
 import ./picking
 import ./queue { NewJob, Report, ServerStart }
 import ./state { State, database }
+import ./strict
 import ./views { AttemptView, JobView, KindView, Page, Totals }
 
 pub fn add_routes(edit router: http.Router<Text>) {
@@ -114,13 +115,15 @@ fn report(worker: Worker, request: Request, id: Str, attempt: Int, ending: Endin
   })
 }
 
-fn park(operator: Operator, request: Request, id: Str) -> Response {
+fn park(operator: Operator, request: Request, id: Str, body: http.Body) -> Response {
+  strict.check_no_fields(body)
   database.write(request, operator.caller, (state, tx) => {
     http.json_of(200, views.of_job(id, queue.park(edit state, id, tx.now)))
   })
 }
 
-fn revive(operator: Operator, request: Request, id: Str) -> Response {
+fn revive(operator: Operator, request: Request, id: Str, body: http.Body) -> Response {
+  strict.check_no_fields(body)
   database.write(request, operator.caller, (state, tx) => {
     http.json_of(200, views.of_job(id, queue.revive(edit state, id, tx.now)))
   })
@@ -129,7 +132,10 @@ fn revive(operator: Operator, request: Request, id: Str) -> Response {
 type PageSize = Int where 1 <= it <= 500
 data Paging is http.Query { cursor: Text = "", limit: PageSize = 100 }
 
-data JobFilter is http.Query { state: Stage, kind: KindName? }
+data JobFilter { state: Stage, kind: KindName? }
+
+// An empty kind is refused, since a script's unset variable would otherwise list every kind.
+JobFilter is http.Query { null_is_none = false }
 
 fn list_jobs(_: Operator, request: Request, filter: JobFilter, paging: Paging) -> Page<JobView> {
   database.read(request, state => {
@@ -170,13 +176,15 @@ fn show_kind(_: Operator, request: Request, name: Str) -> KindView {
   database.read(request, state => views.of_kind(name, error.found(state.kinds.get(name))))
 }
 
-fn hold(operator: Operator, request: Request, name: Str) -> Response {
+fn hold(operator: Operator, request: Request, name: Str, body: http.Body) -> Response {
+  strict.check_no_fields(body)
   database.write(request, operator.caller, (state, _) => {
     http.json_of(200, views.of_kind(name, queue.set_held(edit state, name, true)))
   })
 }
 
-fn release(operator: Operator, request: Request, name: Str) -> Response {
+fn release(operator: Operator, request: Request, name: Str, body: http.Body) -> Response {
+  strict.check_no_fields(body)
   database.write(request, operator.caller, (state, _) => {
     http.json_of(200, views.of_kind(name, queue.set_held(edit state, name, false)))
   })

@@ -3,7 +3,9 @@
 import server/access_test { Customer }
 import server/request_search
 import server/scenarios { move_clock }
-import ./clients { claim_job, client, pause, report, revive, submit, token_settings }
+import ./clients {
+  claim_job, client, hold, park, pause, release, report, revive, submit, token_settings,
+}
 import ./main
 
 with scenarios
@@ -20,6 +22,11 @@ fn set_up(kind: Str) -> Customer {
   _ = revive(revived)
   move_clock(30s)
   _ = claim_job([kind])
+
+  // These refuse nearly any body that's made up, so the search needs an example of each.
+  _ = park(submit(kind))
+  _ = hold(kind)
+  _ = release(kind)
   Customer { people: ["olga", "wes", "wanda", "shop"].map(name => client(name)) }
 }
 
