@@ -21,3 +21,60 @@ test "a report is taken though its message was cut inside an emoji" {
     expect client("shop").post("/jobs", keyed).status() == 400
   })
 }
+
+// A part of a message. `letters` spells a half's escape if it follows a backslash by mistake.
+table Piece  | as_sent: Str | shown_alone: Str {
+  nothing    | ""           | ""
+  first_half | `\ud83d`     | "\u{FFFD}"
+  last_half  | `\uDE00`     | "\u{FFFD}"
+  emoji      | "\u{1F600}"  | "\u{1F600}"
+  backslash  | `\\`         | `\`
+  letters    | "ud83d"      | "ud83d"
+  nul        | `\u0000`     | "\0"
+}
+
+fn shown(pieces: [Piece]) -> Text {
+  match pieces {
+    [] => ""
+    [:first_half, :last_half, ..] => "\u{1F600}" + shown(pieces[2..])
+    [piece, ..] => piece.shown_alone + shown(pieces[1..])
+  }
+}
+
+test "any string will do as a message, and only its lone halves are changed" {
+  with_server(() => {
+    first = each(Piece.all)
+    for second in Piece.all {
+      for third in Piece.all {
+        pieces = [first, second, third].filter(piece => piece != :nothing)
+        sent = pieces.map(piece => piece.as_sent).join("")
+        id = submit("mail")
+        _ = claim_job(["mail"])
+        body = "\{\"outcome\":\"success\",\"message\": \"{sent}\" }"
+        expect client("wes").put("/jobs/{id}/attempts/1", body).status() == 200
+        expect history(id).text_at("items.0.message") == shown(pieces)
+      }
+    }
+  })
+}
+
+test "a message has to be a string or null, and the rest of a report has to be right" {
+  with_server(() => {
+    id = submit("mail")
+    _ = claim_job(["mail"])
+    (wes, path) = (client("wes"), "/jobs/{id}/attempts/1")
+    for message in ["1", "true", `["\ud83d"]`, "\{}", `"\ud83"`, `"\x"`, `"a","message":"b"`] {
+      expect wes.put(path, "\{\"outcome\":\"success\",\"message\":{message}}").status() == 400
+    }
+
+    for body in [`{"outcome":"success\ud83d"}`, `{"outcome":"success","\ud83d":1}`] {
+      expect wes.put(path, body).status() == 400
+    }
+
+    not_utf8 = concat([`{"outcome":"success","message":"`, [0xED, 0xA0, 0xBD], `"}`])
+    expect wes.call_with_bytes("PUT", path, not_utf8).status() == 400
+    expect wes.put(path, `{"outcome":"success","message":1}`).text_at("field") == "message"
+    expect wes.put(path, `{"outcome":"success","message": null }`).status() == 200
+    expect not history(id).contains("message")
+  })
+}
