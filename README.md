@@ -33,7 +33,7 @@ has a `unique_key`, so take a backup first.
 | `POST /jobs` | producer | Submits `kind` and `payload` (any JSON). It may have `priority` (0 to 100, highest first, default 50), `max_attempts` (1 to 100, default 5) and `unique_key` (1 to 200 bytes). It's 201 with a new job, or 200 with one that was waiting (The two keys, below) |
 | `GET /jobs/ID` | its producer, operator | Shows a job, with its payload |
 | `POST /claims` | worker | Claims one job of up to 100 `kinds`, for `lease_seconds` (up to a day, default 300). It's 204 if none can go out |
-| `PUT /jobs/ID/attempts/N` | its worker | Reports an `outcome` of `success`, `temporary_failure` or `permanent_failure`, with an optional `message`. N is the claim's `lease.attempt` |
+| `PUT /jobs/ID/attempts/N` | its worker | Reports an `outcome` of `success`, `temporary_failure` or `permanent_failure`, with an optional `message`, in which each lone half of a surrogate pair becomes U+FFFD. N is the claim's `lease.attempt` |
 | `GET /jobs/ID/attempts` | operator | Lists the attempts that have ended |
 | `GET /jobs?state=S&kind=K` | operator | Lists the jobs that are `waiting`, `running`, `done` or `parked`. `kind` is optional |
 | `POST /jobs/ID/park` | operator | Parks a waiting or running job. Any other gets 409 `not_parkable` |

@@ -1,6 +1,6 @@
 // The HTTP API.
 import error
-import json { Json }
+import json { Json, RawJson }
 import settings
 import server/http { Created, Reply, Request, Response }
 import server/saved_state { Tx }
@@ -105,12 +105,21 @@ type Reportable = Outcome
   where it is :success | :temporary_failure | :permanent_failure,
     "must be success, temporary_failure or permanent_failure"
 
-data Ending is Json { outcome: Reportable, message: Text? }
+// The message is raw because the library refuses a Text that has half of a surrogate pair, and a
+// worker may cut its message inside an emoji.
+data Ending is Json { outcome: Reportable, message: RawJson? }
+
+// Each lone half becomes U+FFFD.
+fn Ending.message_text(self) -> Text? {
+  raw = try @message
+  error.check_field("message", json.try_decode<Text?>(raw.text()), "must be a string")
+}
 
 fn report(worker: Worker, request: Request, id: Str, attempt: Int, ending: Ending) -> Response {
+  message = ending.message_text()
   database.write(request, worker.caller, (state, tx) => {
     tx.allow_when_full()  // The work has been done, and would be done again if this were refused.
-    sent = Report { worker: tx.user_id, attempt, outcome: ending.outcome, message: ending.message }
+    sent = Report { worker: tx.user_id, attempt, outcome: ending.outcome, message }
     http.json_of(200, views.of_job(id, queue.report(edit state, id, sent, tx.now)))
   })
 }
