@@ -144,18 +144,30 @@ three broken jobs, and a worker has one of them:
     for _ in 1 2; do as producer /jobs --json '{"kind":"mail","payload":"broken"}'; done
     as worker /claims --json '{"kinds":["mail"]}'
 
-Hold the kind, so that no more go out. Then see what's running, and park the jobs that belong to the
-batch. Here that's all of them, but check the list first, since a good job would be stopped too.
+The batch is the shop's jobs from `since` to `until`. Here it ends now, so run this on the server's
+machine. If good jobs have followed it, set `until` to the first one's `submitted_at` instead.
+
+    until=$(date -u +%FT%T.%3NZ)
+    batch='"producer":"shop","submitted_from":"'$since'","submitted_before":"'$until'"'
+
+Hold the kind, so that no more go out. Then go through every page of its running jobs, and park those
+that belong to the batch. One that has succeeded or been parked meanwhile gets 409, which is harmless.
 
     as operator /kinds/mail/hold -X POST
-    for id in $(as operator '/jobs?state=running&kind=mail' | field id); do
-      as operator /jobs/$id/park -X POST
+    in_batch() {
+      field '\(id\|producer\|submitted_at\)' | paste - - - |
+        awk -v since=$since -v until=$until '$2 == "shop" && $3 >= since && $3 < until { print $1 }'
+    }
+    cursor=
+    while page=$(as operator "/jobs?state=running&kind=mail&cursor=$cursor"); do
+      for id in $(in_batch <<< "$page"); do as operator /jobs/$id/park -X POST; done
+      cursor=$(field next <<< "$page")
+      [ -n "$cursor" ] || break
     done
 
 Park the batch's waiting jobs, calling again for as long as there are more. If you send an
-`Idempotency-Key`, use a new one for each call. Add `submitted_before` if good jobs came afterward.
+`Idempotency-Key`, use a new one for each call.
 
-    batch='"producer":"shop","submitted_from":"'$since'"'
     while as operator /kinds/mail/park --json "{$batch}" | grep '"more":true'; do :; done
     as operator '/jobs?state=parked&kind=mail'
 
@@ -164,7 +176,7 @@ Release the kind. If the batch had paused it, it stays paused until a trial succ
     as operator /kinds/mail/release -X POST
 
 The three jobs stay parked for as long as you like. If the workers are later mended to handle them,
-put them back in line:
+put them back in line. `batch` has to be as it was, so that later jobs stay as they are:
 
     while as operator /kinds/mail/revive --json "{$batch}" | grep '"more":true'; do :; done
     as operator /kinds/mail
@@ -285,7 +297,8 @@ These rules are checked too:
   them holds up no claim for a second (slow/backlog.py, which is run by hand).
 - That a call for many jobs is saved whole or not at all, which is the store's job, and the order in
   which revived jobs go out.
-- That the commands on this page run as shown (test/readme.sh).
+- That the commands on this page run as shown (test/readme.sh), and that they park and revive all of
+  a large batch and no other job (test/bad_batch.sh).
 - The fields of the replies, and the defaults and limits of the requests.
 - That every route refuses a filter that it doesn't take, in the query or in the body.
 - That a repeated submission, claim or call for many jobs is done once, and that a repeated claim
