@@ -1,4 +1,4 @@
-// Scenes about leases that are out when the server stops.
+// Scenes about leases that are out when the server stops, or can't take them back in time.
 import time
 import server/scenarios {
   Reply, kill, move_clock, power_loss, send_sigterm, set_disk_fault, start, wait,
@@ -23,9 +23,9 @@ fn time_at(reply: Reply, path: Str) -> Moment {
 }
 
 // Returns the claims of twelve jobs that are on their last attempts.
-fn claim_twelve() -> List<Reply> {
+fn claim_twelve(lease_seconds: Int = 2) -> List<Reply> {
   for _ in 0..12 { _ = submit("mail", max_attempts: 1) }
-  List.filled_by(12, _ => claim_job(["mail"], lease_seconds: 2))
+  List.filled_by(12, _ => claim_job(["mail"], lease_seconds))
 }
 
 test "leases that run out while the server is down cost nothing, and pause nothing" {
@@ -144,5 +144,39 @@ test "a clock that's set back to before the start doesn't pass for downtime" {
     wait(5s)
     expect show(id).int_at("attempts_left") == 4
     expect history(id).json_at("items.0.excused") == "false"
+  })
+}
+
+test "leases that run out while the disk refuses every write cost nothing, and pause nothing" {
+  with_server(() => {
+    claims = claim_twelve(lease_seconds: 60)
+    set_disk_fault(:full)
+    for claimed in claims { expect report(claimed, "success").status() == 507 }
+    wait(2m)
+    set_disk_fault(:ok)
+    wait(2m)
+    for claimed in claims {
+      (job, rows) = (show(claimed.text_at("id")), history(claimed.text_at("id")))
+      expect job.text_at("state") == "waiting" and job.int_at("attempts_left") == 1
+      expect rows.int_at("items.size") == 1 and rows.text_at("items.0.outcome") == "lease_expired"
+      expect rows.json_at("items.0.excused") == "true"
+    }
+
+    expect not is_paused("mail") and client("olga").get("/kinds/mail").int_at("pauses") == 0
+  })
+}
+
+test "a trial that's taken back 40 seconds late is a failed trial" {
+  with_server(() => {
+    pause("mail")
+    id = submit("mail")
+    move_clock(30s)
+    _ = claim_job(["mail"], lease_seconds: 2)
+    move_clock(42s)
+    wait(2s)
+    kind = client("olga").get("/kinds/mail")
+    expect is_paused("mail") and kind.int_at("pauses") == 1 and not kind.contains("trial_job")
+    expect time_at(kind, "next_trial_at") == time_at(history(id), "items.0.ended_at") + 30s
+    expect show(id).int_at("attempts_left") == 5
   })
 }

@@ -51,3 +51,27 @@ test "a lease is excused only if its time was up when the server started" {
   expire_lease(edit state, "a", now + 1m, ServerStart { at: now + restarted_after })
   expect state.jobs.get("a")?.attempts_left == if restarted_after == 5s { 5 } else { 4 }
 }
+
+test "a lease is excused if it's taken back 30 seconds late, and not if any sooner" {
+  var state = State {}
+  server = ServerStart { at: Moment.epoch() }
+  _ = submit(edit state, "a", NewJob { ..new_job("mail"), max_attempts: 1 }, "shop", server.at)
+  _ = start(edit state, "a", "wes", server.at, 2s, server)
+  lateness = each(30s - 1ms, 30s)
+  now = server.at + 2s + lateness
+  expire_lease(edit state, "a", now, server)
+  job = state.jobs.get("a") else panic("a job was lost")
+  if lateness == 30s {
+    expect job.status == :waiting(now + 10s) and job.attempts_left == 1
+  } else {
+    expect job.status == :parked(:too_many_failures)
+  }
+
+  sent = Report { worker: "wes", attempt: 1, outcome: :success }
+  _ = report(edit state, "a", sent, now) catch refusal {
+    expect refusal.status == 409 and refusal.client_code() == "lease_expired"
+    return
+  }
+
+  panic("a late report was taken")
+}
