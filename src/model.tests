@@ -150,7 +150,9 @@ fn Model.finish(edit self, at: Int, outcome: Outcome, now: Moment) {
   was = copy @jobs[at]
   edit job = @jobs[at]
   lease = job.lease.take() else panic("the job isn't running")
-  excused = was.has_met_pause or was.has_met_hold or was.has_met_downtime or outcome == :stopped
+  is_late = outcome == :lease_expired and now - lease.ends_at >= 30s
+  excused =
+    was.has_met_pause or was.has_met_hold or was.has_met_downtime or is_late or outcome == :stopped
   job.history.push(AttemptView {
     attempt: lease.attempt,
     worker: lease.worker,

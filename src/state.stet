@@ -198,6 +198,18 @@ pub State is saved_state.Stored {
       tx.keeps_rule("downtime counts against neither a job nor its kind", downtime_free)
     proved require kept_downtime_free
 
+    lateness_free = jobs.all_changes(before.jobs, (_, old_job, new_job) => {
+      was = old_job else return true
+      job = new_job else return true
+      not is_long_overdue(was, tx.now) or counts_against_neither(before, after, was, job)
+    })
+
+    kept_lateness_free = tx.keeps_rule(
+      "a lease that's taken back 30 seconds late counts against neither a job nor its kind",
+      lateness_free,
+    )
+    proved require kept_lateness_free
+
     none_from_held = jobs.all_changes(before.jobs, (_, old_job, new_job) => {
       job = new_job else return true
       job.stage() != :running or old_job?.stage() == :running or before.has_run_outside_holds(job)
@@ -317,7 +329,7 @@ pub State is saved_state.Stored {
       job = new_job else return true
       was = old_job else return job.attempts_left == job.max_attempts
       job.attempts_left == match (was.stage(), job.stage()) {
-        (:running, :waiting | :parked) if not is_excused(before, after, was, job) =>
+        (:running, :waiting | :parked) if not is_excused(before, after, was, job, tx.now) =>
           was.attempts_left - 1
         (:parked, :waiting) => job.max_attempts
         else => was.attempts_left
@@ -370,7 +382,7 @@ pub State is saved_state.Stored {
       was.status == :running(attempt.lease)
         and number == was.attempts
         and attempt.ended_at == tx.now
-        and attempt.is_excused == is_excused(before, after, was, job)
+        and attempt.is_excused == is_excused(before, after, was, job, tx.now)
         and can_lead_to(attempt.outcome, job.status)
     })
 
@@ -488,10 +500,15 @@ fn State.has_lapsed_while_down(self, job: Job) -> Bool {
   lease.server_started_at != started_at and lease.ends_at <= started_at
 }
 
-fn is_excused(before: State, after: State, running_job: Job, job: Job) -> Bool {
+fn is_long_overdue(job: Job, now: Moment) -> Bool {
+  job.status is :running(lease) and lease.ends_at + 30s <= now
+}
+
+fn is_excused(before: State, after: State, running_job: Job, job: Job, now: Moment) -> Bool {
   not before.has_run_outside_pauses(running_job)
     or not before.has_run_outside_holds(running_job)
     or after.has_lapsed_while_down(running_job)
+    or is_long_overdue(running_job, now)
     or is_set_aside(running_job, job)
 }
 

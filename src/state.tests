@@ -496,16 +496,17 @@ test "every other trial goes to the job that has been ready longest" {
 const downtime_rule = "downtime counts against neither a job nor its kind"
 
 // Returns the rule that's broken if the running job's lease is taken back in this way, by a server
-// that started this long after the lease's end.
+// that started this long after the lease's end. That happens `lateness` after its end.
 fn broken_by_expiry(
   started_after: Duration,
   attempts_left: Int,
   is_excused: Bool,
   circuit: Circuit = Circuit {},
   held: Lease = lease,
+  lateness: Duration = 1s,
 ) -> Text {
   was = Job { ..running_job, status: :running(held) }
-  now = held.ends_at + 1m
+  now = held.ends_at + lateness
   expired = Attempt {
     ..ended_attempt,
     lease: held,
@@ -527,7 +528,7 @@ test "downtime counts against neither a job nor its kind" {
   expect broken_by_expiry(0ms, 2, true) == downtime_rule
   expect broken_by_expiry(0ms, 3, false) == history_rule
 
-  now = lease.ends_at + 1m
+  now = lease.ends_at + 1s
   sampled = Circuit { mode: :active([Sample { ended_at: now, has_failed: true }]) }
   for circuit in [sampled, Circuit { ..paused, mode: :paused(now + 30s) }] {
     expect broken_by_expiry(0ms, 3, true, circuit) == downtime_rule
@@ -540,6 +541,27 @@ test "a lease that had time when the server started, or was granted since, isn't
   expect broken_by_expiry(started_after, 2, false, held: held) == ""
   expect broken_by_expiry(started_after, 3, false, held: held) == attempts_rule
   expect broken_by_expiry(started_after, 2, true, held: held) == history_rule
+}
+
+test "a lease that's taken back 30 seconds late counts against neither a job nor its kind" {
+  rule = "a lease that's taken back 30 seconds late counts against neither a job nor its kind"
+  lateness = each(30s, 1m, 100_000h)
+  expect broken_by_expiry(-1ms, 3, true, lateness: lateness) == ""
+  expect broken_by_expiry(-1ms, 2, true, lateness: lateness) == rule
+  expect broken_by_expiry(-1ms, 3, false, lateness: lateness) == history_rule
+
+  now = lease.ends_at + lateness
+  sampled = Circuit { mode: :active([Sample { ended_at: now, has_failed: true }]) }
+  for circuit in [sampled, Circuit { ..paused, mode: :paused(now + 30s) }] {
+    expect broken_by_expiry(-1ms, 3, true, circuit, lateness: lateness) == rule
+  }
+}
+
+test "a lease that's taken back any less late isn't excused" {
+  lateness = each(0ms, 30s - 1ms)
+  expect broken_by_expiry(-1ms, 2, false, lateness: lateness) == ""
+  expect broken_by_expiry(-1ms, 3, false, lateness: lateness) == attempts_rule
+  expect broken_by_expiry(-1ms, 2, true, lateness: lateness) == history_rule
 }
 
 fn set_hold(edit state: State, is_held: Bool, holds: Int) {
