@@ -32,6 +32,8 @@
     one. A repeat with an `Idempotency-Key` is the same submission, so its job may have run since.
 18. A submission makes no job while its producer has one waiting with the same kind and `unique_key`.
 19. A request with a filter that its route doesn't take changes nothing, and lists nothing.
+20. A lease that's taken back 30 seconds late or more costs its job no attempt, and never pauses a
+    kind.
 
 ## Other rules
 - Of ready jobs with the same priority, the one that has been ready longest goes first. A retried or
@@ -54,7 +56,8 @@
 - An attempt that began before a pause has no say in ending it, or in starting the next.
 - An attempt that's still running when the server starts, and whose lease's time is already up, ends
   as an excused `lease_expired`. It isn't one of its kind's recent attempts, but if it was a trial,
-  it's a failed one. A late report gets 409. A lease that still has time is an ordinary one.
+  it's a failed one. A late report gets 409. A lease that still has time is an ordinary one, unless
+  rule 20 comes to apply.
 - The server has started once its data is open, so the time that it takes to open counts as downtime.
 - Leases can't be extended. A trial whose worker has died holds up its kind until its lease ends,
   which can be a day later, or until an operator parks its job.
@@ -82,10 +85,10 @@
   gets 409 `lease_ended`.
 - An expired attempt's `ended_at`, and its job's delay, go by when the server took the job back. After
   downtime, that's later than the lease's end.
-- Times are dates on the machine's clock. If it's set forward, leases end early. If it's set back, a
-  job, a trial or a lease's end waits until the clock reaches its time again. The most recently
-  submitted job is the one with the latest `submitted_at`, and of equals, the last to arrive. The
-  earliest submitted is the other way round.
+- Times are dates on the machine's clock. If it's set forward, leases end early, and those that it
+  passes by 30 seconds or more are excused. If it's set back, a job, a trial or a lease's end waits
+  until the clock reaches its time again. The most recently submitted job is the one with the latest
+  `submitted_at`, and of equals, the last to arrive. The earliest submitted is the other way round.
 - Producers trust each other, and share the kinds and the counter that ids start with. One can pause
   a kind for all of them, or use up the kinds. At the limit on kinds it can tell which exist, and its
   own ids can show that others are submitting at the same moment.

@@ -106,6 +106,10 @@ exactly that key, ready or not. Here the second gets the first one's job:
 - **Downtime.** An attempt whose lease has already run out when the server starts is excused too, and
   isn't one of its kind's recent attempts. If it was a trial, it's a failed one. A lease that still
   has time at the start, however little, is an ordinary one.
+- **Late expiries.** An attempt that's taken back 30 seconds or more after its lease's time was up is
+  treated as one that ran out in downtime, whatever the cause: a disk that refused writes, a frozen
+  process or a clock set forward. One that's any less late is an ordinary expiry. So a shorter fault
+  can still cost a job an attempt, or pause its kind, even if its worker tried to report a success.
 
 ## In an incident
 - **Holding a kind.** A held kind hands out nothing, not even a trial. Submissions, reports, expiries
@@ -214,11 +218,14 @@ before each change is saved.
   waiting and its delay is over, and one that's done never changes.
 - **Attempts.** A new or revived job has all of its attempts, and nothing else gives any back. A
   failure costs exactly one, unless its attempt overlapped a pause or a hold, or its lease ran out in
-  downtime. Nothing else costs any. A job is parked for `too_many_failures` only when it has none
-  left.
+  downtime or was taken back 30 seconds late or more. Nothing else costs any. A job is parked for
+  `too_many_failures` only when it has none left.
 - **Downtime.** A lease from an earlier run, whose time was up at the server's start, costs no
   attempt. Unless it was a trial, it changes neither its kind's recent attempts nor whether that is
   paused. That the server records the right time for its start is only tested.
+- **Late expiries.** A lease that's taken back 30 seconds or more after its time was up costs no
+  attempt. Unless it was a trial, it changes neither its kind's recent attempts nor whether that is
+  paused.
 - **Holds.** A held kind starts no job. An attempt that overlaps a hold costs no attempt, and unless
   it was a trial, changes neither its kind's recent attempts nor whether that is paused. A hold or a
   release changes nothing about the kind's pause, trials, recent attempts or counts.
@@ -235,7 +242,7 @@ before each change is saved.
   pause's trials are numbered from 1, with no gaps.
 - **Histories.** An attempt that ends adds one row, nothing else adds any, and none is ever changed.
   The row has that attempt's lease, the time it was ended, an outcome that fits what became of the
-  job, and whether it was excused for a pause, a hold, downtime or being stopped.
+  job, and whether it was excused for a pause, a hold, downtime, a late expiry or being stopped.
 
 ### Proved of the whole store
 These hold of an empty store, and every change keeps them (src/soundness.stet). Nothing checks them

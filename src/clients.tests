@@ -1,5 +1,6 @@
 // The callers that the scenes use, and their usual requests.
 import json
+import time
 import server/scenarios { Reply, TestClient, as_user, move_clock }
 
 pub const token_settings: List<Text> = [
@@ -10,6 +11,10 @@ pub const token_settings: List<Text> = [
 
 pub fn client(name: Str) -> TestClient {
   as_user(name).with_header("authorization", "Bearer {name}-0123456789abcdef")
+}
+
+pub fn time_at(reply: Reply, path: Str) -> Moment {
+  time.parse(reply.text_at(path)) else panic("that field is a time")
 }
 
 // Returns the new job's id.

@@ -1,10 +1,9 @@
 // Scenes about leases that are out when the server stops, or can't take them back in time.
-import time
 import server/scenarios {
-  Reply, kill, move_clock, power_loss, send_sigterm, set_disk_fault, start, wait,
+  Reply, kill, main_host, move_clock, power_loss, send_sigterm, set_disk_fault, start, wait,
 }
 import ./clients {
-  claim_job, client, history, is_paused, pause, report, show, submit, token_settings,
+  claim_job, client, history, is_paused, pause, report, show, submit, time_at, token_settings,
 }
 import ./main
 
@@ -16,10 +15,6 @@ fn be_down_for(downtime: Duration) {
   kill()
   wait(downtime)
   start([])
-}
-
-fn time_at(reply: Reply, path: Str) -> Moment {
-  time.parse(reply.text_at(path)) else panic("that field is a time")
 }
 
 // Returns the claims of twelve jobs that are on their last attempts.
@@ -163,6 +158,20 @@ test "leases that run out while the disk refuses every write cost nothing, and p
     }
 
     expect not is_paused("mail") and client("olga").get("/kinds/mail").int_at("pauses") == 0
+  })
+}
+
+test "so do those that a frozen process or a clock set forward takes back late" {
+  with_server(() => {
+    claims = claim_twelve()
+    if each(false, true) { main_host().pause(40s) } else { move_clock(40s) }
+    wait(45s)
+    for claimed in claims {
+      expect show(claimed.text_at("id")).int_at("attempts_left") == 1
+    }
+
+    expect client("olga").get("/kinds/mail").int_at("counts.waiting") == 12
+      and not is_paused("mail")
   })
 }
 

@@ -4,7 +4,7 @@ import tasks
 import server/scenarios { checkpoint, kill, main_host, move_clock, set_disk_fault, start, wait }
 import ./clients {
   claim_job, client, history, hold, is_paused, park, park_many, pause, report, revive_many, show,
-  show_kind, submit, submit_keyed, submit_mail, token_settings,
+  show_kind, submit, submit_keyed, submit_mail, time_at, token_settings,
 }
 import ./main
 
@@ -50,14 +50,16 @@ test "whatever fails, a report that's retried uses up one attempt" {
 test "whatever fails, a lease that runs out is ended once" {
   with_server(() => {
     id = submit("mail")
-    _ = claim_job(["mail"], lease_seconds: 1)
+    claimed = claim_job(["mail"], lease_seconds: 1)
     since = checkpoint()
     simulate(() => wait(2s))
     wait(2m)
 
-    // It's excused only if a fault stopped the server, and the lease was over when it came back.
+    // Unless a fault made it late, it's excused only if one stopped the server, and the lease was
+    // over when it came back.
+    is_late = time_at(history(id), "items.0.ended_at") >= time_at(claimed, "lease.ends_at") + 30s
     is_excused = history(id).json_at("items.0.excused") == "true"
-    expect not is_excused or since.output().contains("ready")
+    expect if is_late { is_excused } else { not is_excused or since.output().contains("ready") }
     expect show(id).int_at("attempts_left") == if is_excused { 5 } else { 4 }
     expect history(id).int_at("items.size") == 1
   })

@@ -41,6 +41,10 @@ pub fn Lease.ran_out_in_downtime(self, server_started_at: Moment?) -> Bool {
   @ends_at <= started_at and @server_started_at != started_at
 }
 
+// Returns whether the server should have taken the lease back long ago. Whatever stopped it, such
+// as a failing disk, may also have kept the worker's report from being taken.
+pub fn Lease.is_overdue(self, now: Moment) -> Bool { now - @ends_at >= 30s }
+
 pub type Outcome = success | temporary_failure | permanent_failure | lease_expired | stopped
 pub type ParkedFor = too_many_failures | permanent_failure | operator
 

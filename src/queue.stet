@@ -178,6 +178,7 @@ fn end_attempt(edit state: State, id: Str, outcome: Outcome, message: Text?, now
   if was.is_trial() and kind.circuit.mode != :on_trial(id) { panic("a kind names its trial job") }
   is_disrupted = outcome == :stopped
     or lease.ran_out_in_downtime(state.server_started_at)
+    or lease.is_overdue(now)
     or kind.was_held_during(lease)
   is_excused = is_disrupted or kind.circuit.excuses(lease.permit)
   job = was.after_attempt(outcome, is_excused, now)

@@ -42,13 +42,13 @@ test "a report is refused from the moment that its lease ends, before the job is
   expect report(edit state, "a", sent, now + 5s - 1ms).status == :done
 }
 
-test "a lease is excused only if its time was up when the server started" {
+test "a lease is excused for downtime only if its time was up when the server started" {
   var state = State {}
   now = Moment.epoch()
   _ = submit(edit state, "a", new_job("mail"), "shop", now)
   _ = start(edit state, "a", "wes", now, 5s, ServerStart { at: now })
   restarted_after = each(5s - 1ms, 5s)
-  expire_lease(edit state, "a", now + 1m, ServerStart { at: now + restarted_after })
+  expire_lease(edit state, "a", now + 6s, ServerStart { at: now + restarted_after })
   expect state.jobs.get("a")?.attempts_left == if restarted_after == 5s { 5 } else { 4 }
 }
 
