@@ -224,6 +224,23 @@ test "with only the reserve left, a job with the longest kind and key can still 
   })
 }
 
+test "with only the reserve left, a report is taken though it has an Idempotency-Key" {
+  with_server(() => {
+    kind = "k".repeat(100)
+    id = submit_keyed("x".repeat(200), kind).text_at("id")
+    _ = claim_job([kind])
+    fill_disk()
+    wes = client("wes").with_header("idempotency-key", "7".repeat(36))
+    body =
+      json.object().put("outcome", "temporary_failure").put("message", "x".repeat(500)).finish()
+    for _ in 0..2 {
+      expect wes.put("/jobs/{id}/attempts/1", body).status() == 200
+      expect show(id).text_at("state") == "waiting" and show(id).int_at("attempts_left") == 4
+      expect history(id).int_at("items.size") == 1
+    }
+  })
+}
+
 test "with only the reserve left, a submission is answered only if it has nothing to save" {
   with_server(() => {
     first = submit_keyed()

@@ -1,6 +1,6 @@
 // Scenes about what a report may carry.
 import server/scenarios
-import ./clients { claim_job, client, history, show, submit, token_settings }
+import ./clients { claim_job, client, history, park, show, submit, token_settings }
 import ./main
 
 with scenarios
@@ -76,5 +76,20 @@ test "a message has to be a string or null, and the rest of a report has to be r
     expect wes.put(path, `{"outcome":"success","message":1}`).text_at("field") == "message"
     expect wes.put(path, `{"outcome":"success","message": null }`).status() == 200
     expect not history(id).contains("message")
+  })
+}
+
+test "a report ignores its Idempotency-Key" {
+  with_server(() => {
+    ids = [submit("mail"), submit("mail")]
+    for _ in ids { _ = claim_job(["mail"]) }
+    wes = client("wes").with_header("idempotency-key", "report-1")
+    (path, failure) = ("/jobs/{ids[0]}/attempts/1", `{"outcome":"temporary_failure"}`)
+    expect wes.put(path, failure).text_at("state") == "waiting"
+    _ = park(ids[0])
+    again = wes.put(path, failure)
+    expect again.status() == 200 and again.text_at("state") == "parked"
+    expect wes.put("/jobs/{ids[1]}/attempts/1", `{"outcome":"success"}`).status() == 200
+    expect show(ids[1]).text_at("state") == "done"
   })
 }
