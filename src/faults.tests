@@ -135,7 +135,7 @@ fn fill_disk() {
   main_host().edit_disk(disk => { disk.free_bytes = 0 })
   for size in [200_000, 2_000, 0] {
     filler = json.object().put("kind", "filler").put("payload", "x".repeat(size)).finish()
-    expect List.filled_by(20, _ => client("shop").post("/jobs", filler).status()).last() == 507
+    expect List.filled_by(40, _ => client("shop").post("/jobs", filler).status()).last() == 507
   }
 }
 
@@ -238,6 +238,38 @@ test "with only the reserve left, a report is taken though it has an Idempotency
       expect show(id).text_at("state") == "waiting" and show(id).int_at("attempts_left") == 4
       expect history(id).int_at("items.size") == 1
     }
+  })
+}
+
+// The store lets only a small change use its reserve, so this makes each part of a report's change
+// as large as it can be. A NUL takes two bytes in an index.
+test "with only the reserve left, the largest report with a 500-byte message is taken" {
+  (producer, worker) = ("p".repeat(255), "w".repeat(255))
+  settings = [
+    "PRODUCER_TOKENS=shop:shop-0123456789abcdef,{producer}:{producer}-0123456789abcdef",
+    "WORKER_TOKENS=wes:wes-0123456789abcdef,{worker}:{worker}-0123456789abcdef",
+    "OPERATOR_TOKENS=olga:olga-0123456789abcdef",
+  ]
+
+  scenarios.run(main.main, settings: settings, () => {
+    kind = "k".repeat(100)
+    for _ in 0..20 {
+      _ = submit(kind)
+      _ = report(claim_job([kind]), "success")
+    }
+
+    id = submit_keyed(each("x", "\0").repeat(200), kind, producer).text_at("id")
+    _ = claim_job([kind], worker: worker)
+    fill_disk()
+    var sender = client(worker)
+    if each(false, true) {
+      sender = sender.with_header("idempotency-key", "7".repeat(255))
+    }
+
+    outcome = each("success", "temporary_failure", "permanent_failure")
+    body = json.object().put("outcome", outcome).put("message", "\0".repeat(500)).finish()
+    expect sender.put("/jobs/{id}/attempts/1", body).status() == 200
+    expect history(id).text_at("items.0.outcome") == outcome
   })
 }
 
