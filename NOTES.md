@@ -81,8 +81,8 @@
   server has taken it back.
 - A report that's sent again gets the job as it is now. One with another outcome gets 409.
 - A request that's sent again with its `Idempotency-Key` gets its first reply, which shows the job as
-  it was then. That includes a claim's 204. The one exception is a claim whose lease has ended, which
-  gets 409 `lease_ended`.
+  it was then. That includes a claim's 204. But a report ignores its key, and a claim whose lease has
+  ended gets 409 `lease_ended`.
 - An expired attempt's `ended_at`, and its job's delay, go by when the server took the job back. After
   downtime, that's later than the lease's end.
 - Times are dates on the machine's clock. If it's set forward, leases end early, and those that it

@@ -49,7 +49,7 @@ page's size with `limit` (up to 500). An error is `{"error":"code","message":"â€
 256 KiB. To retry a submission or a claim safely, send it with an `Idempotency-Key` header, which is
 remembered for a day. Use a new key for each poll. A claim that's sent again gets the same lease for
 as long as that lasts, and 409 `lease_ended` once it has run out or been reported on. A report can
-simply be sent again.
+simply be sent again, and then gets the job as it is now. It ignores any `Idempotency-Key`.
 
 A query name that its route doesn't take gets 400, and nothing changes. Lists take `cursor` and `limit`,
 and `GET /jobs` also takes `state` and a `kind` that isn't empty. No other route takes any, though

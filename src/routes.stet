@@ -3,6 +3,7 @@ import error
 import json { Json, RawJson }
 import settings
 import server/http { Created, Reply, Request, Response }
+import server/rules
 import server/saved_state { Tx }
 import server/verbs { Verbs }
 import ./access { Operator, Producer, Reader, Worker }
@@ -117,7 +118,10 @@ fn Ending.message_text(self) -> Text? {
 
 fn report(worker: Worker, request: Request, id: Str, attempt: Int, ending: Ending) -> Response {
   message = ending.message_text()
-  database.write(request, worker.caller, (state, tx) => {
+
+  // A report is safe to repeat as it is, and a saved reply could be too much for a full disk.
+  caller = rules.caller(worker.caller).ignore_idempotency_key()
+  database.write(request, caller, (state, tx) => {
     tx.allow_when_full()  // The work has been done, and would be done again if this were refused.
     sent = Report { worker: tx.user_id, attempt, outcome: ending.outcome, message }
     http.json_of(200, views.of_job(id, queue.report(edit state, id, sent, tx.now)))
