@@ -34,6 +34,8 @@
 19. A request with a filter that its route doesn't take changes nothing, and lists nothing.
 20. A lease that's taken back 30 seconds late or more costs its job no attempt, and never pauses a
     kind.
+21. While the store's reserve lasts, a timely report from a lease's worker, with a message of up to
+    500 bytes, is taken.
 
 ## Other rules
 - Of ready jobs with the same priority, the one that has been ready longest goes first. A retried or

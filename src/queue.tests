@@ -24,6 +24,24 @@ test "of waiting jobs that share a key, the earliest by date matches, and then t
   expect id == if set_back == 0ms { "a" } else { "b" }
 }
 
+test "a kind, a producer and a key don't match others that only spell the same together" {
+  var state = State {}
+  chores: List<(KindName, Text, UniqueKey)> = [
+    ("a", "b", "cd"),
+    ("a", "bc", "d"),
+    ("ab", "c", "d"),
+    ("a", "b", "c d"),
+    ("a", "b c", "d"),
+  ]
+
+  for at, (kind, producer, unique_key) in chores {
+    new = NewJob { ..new_job(kind), unique_key }
+    expect already_waiting(state, new, producer) is none
+    _ = submit(edit state, "{at}", new, producer, Moment.epoch())
+    expect already_waiting(state, new, producer) is some((id, _)) and id == "{at}"
+  }
+}
+
 test "an attempt is leased until the moment that its lease ends" {
   var state = State {}
   now = Moment.epoch()

@@ -1,4 +1,5 @@
 // The stored data, and the rules that every change to it has to follow.
+import sha256
 import server/saved_state { Tx }
 import server/store
 import ./access { Role }
@@ -36,8 +37,8 @@ pub data JobIndexes {
   revived_untried: store.Index<(Text, Moment, Text, Moment)>,
   by_stage: store.Index<(Text, Text)>,  // the stage's name, and the kind
   by_traits: store.Index<TraitsKey>,    // waiting and parked jobs
-  // Waiting jobs that have a unique key, by kind, producer, that key and time of submission.
-  by_unique_key: store.Index<(Text, Text, Text, Moment)>,
+  // Waiting jobs that have a unique key, by `chore_hash` and time of submission.
+  by_unique_key: store.Index<([u8; 32], Moment)>,
   lease_ends: store.Due,
 }
 
@@ -54,7 +55,7 @@ pub JobIndexes is store.Indexes<Text, Job> {
       }
 
       if job.unique_key is some(key) {
-        @by_unique_key.add((job.kind, job.producer, key, job.submitted_at))
+        @by_unique_key.add((chore_hash(job.kind, job.producer, key), job.submitted_at))
       }
     }
 
@@ -64,6 +65,12 @@ pub JobIndexes is store.Indexes<Text, Job> {
 
     if job.status is :running(lease) { @lease_ends.add(lease.ends_at) }
   }
+}
+
+// A full disk takes only a small change. If the index had these three in full, a report that puts
+// its job back in line could be too large. A kind's name has no space, so they can't run together.
+fn chore_hash(kind_name: Str, producer: Str, unique_key: Str) -> [u8; 32] {
+  sha256.sha256("{kind_name} {producer.size} {producer}{unique_key}")
 }
 
 pub State is saved_state.Stored {
@@ -466,7 +473,7 @@ table can_lead_to(outcome: Outcome, status: Status) -> Bool {
 
 // Returns the id of the earliest submitted of this producer's waiting jobs with this kind and key.
 pub fn State.earliest_waiting(self, kind_name: Str, producer: Str, unique_key: Str) -> Text? {
-  line = @jobs.all_by(it => it.by_unique_key).under((kind_name, producer, unique_key))
+  line = @jobs.all_by(it => it.by_unique_key).under(chore_hash(kind_name, producer, unique_key))
   ids = line.limit(1).keys()
   ids.first()
 }
