@@ -1,10 +1,7 @@
 # Notes
 
 ## Open questions
-- **Should a `unique_key` match across producers?** The ticket matches any waiting job of the same
-  kind and key, and replies with it. If that job were another producer's, the reply would break rule
-  10. So a submission matches only its own producer's jobs, and two producers who send the same kind
-  and key get a job each. To share chores, they can share a token, or the owner can relax rule 10.
+None.
 
 ## Rules that must always hold
 1. A job that waits out a pause loses none of its attempts.
