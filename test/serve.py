@@ -82,6 +82,19 @@ def check_largest_requests():
     assert [attempt["message"] for attempt in attempts] == [ending["message"]]
 
 
+def check_largest_odd_requests():
+    job_id = call("shop", "POST", "/jobs", {"kind": "odd", "payload": 1}, status=201)["id"]
+    job = call("wes", "POST", "/claims", {"kinds": ["odd"]})
+    fields = {f"{number:05}": 1 for number in range(MAX_BODY // len('"00000": 1, '))}
+    for path in ["/kinds/odd/hold", f"/jobs/{job_id}/park"]:
+        call("olga", "POST", path, fields, status=400)
+    call("olga", "GET", "/jobs?state=running" + "&x" * 4000, status=400)
+    halves = (MAX_BODY - 100) // len(r"\ud83d")
+    report(job, {"outcome": "success", "message": "\ud83d" * halves})
+    attempts = call("olga", "GET", f"/jobs/{job_id}/attempts")["items"]
+    assert [attempt["message"] for attempt in attempts] == ["\ufffd" * halves]
+
+
 def submit(number):
     job = {"kind": "mail", "payload": number, "priority": number % 101}
     call("shop", "POST", "/jobs", job, status=201)
@@ -99,6 +112,7 @@ check_settings()
 server = start()
 try:
     check_largest_requests()
+    check_largest_odd_requests()
     with ThreadPoolExecutor(16) as pool:
         list(pool.map(submit, range(2000)))
         server.kill()
@@ -106,8 +120,8 @@ try:
         server = start()
         assert sorted(sum(pool.map(work, range(16)), [])) == list(range(2000))
     assert call("olga", "GET", "/totals") == {
-        "submitted": 2001,
-        "counts": {"waiting": 0, "running": 0, "done": 2000, "parked": 1},
+        "submitted": 2002,
+        "counts": {"waiting": 0, "running": 0, "done": 2001, "parked": 1},
     }
     server.terminate()
     assert server.wait(30) == 0
