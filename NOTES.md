@@ -55,8 +55,9 @@ None.
 - An attempt that began before a pause has no say in ending it, or in starting the next.
 - An attempt that's still running when the server starts, and whose lease's time is already up, ends
   as an excused `lease_expired`. It isn't one of its kind's recent attempts, but if it was a trial,
-  it's a failed one. A late report gets 409. A lease that still has time is an ordinary one, unless
-  rule 20 comes to apply.
+  it's a failed one. A late report gets 409. A lease that still has time is an ordinary one.
+- An attempt that's taken back 30 seconds or more after its lease's time was up ends in the same way,
+  whatever made it late.
 - The server has started once its data is open, so the time that it takes to open counts as downtime.
 - Leases can't be extended. A trial whose worker has died holds up its kind until its lease ends,
   which can be a day later, or until an operator parks its job.

@@ -23,7 +23,7 @@ A write is on disk before it's answered. In another shell, take a job from start
     as operator /totals
 
 On an older program's data, the first start builds indexes. That needs room on the disk, and up to
-about 5 seconds for 300,000 jobs. Jobs from before `unique_key` have none, and kinds from before holds
+about 6 seconds for 300,000 jobs. Jobs from before `unique_key` have none, and kinds from before holds
 aren't held. The older program may not open the data once this one has used it, and won't once a job
 has a `unique_key`, so take a backup first.
 
@@ -54,7 +54,8 @@ simply be sent again, and then gets the job as it is now. It ignores any `Idempo
 A query name that its route doesn't take gets 400, and nothing changes. Lists take `cursor` and `limit`,
 and `GET /jobs` also takes `state` and a `kind` that isn't empty. No other route takes any, though
 `/healthz` ignores its query. A hold, a release, or a park or revival of one job gets 400 unless its
-body is empty or `{}`. A caller who may not use the route gets 401 or 403 first.
+body is empty or `{}`, and so does a `GET` with a filter in its body. A caller who may not use the
+route gets 401 or 403 first.
 
 When the disk is full, submissions, claims and operators' changes get 507. Running jobs still end, by
 a report or by their lease running out, for as long as the store's reserve lasts. But a report whose
@@ -308,6 +309,8 @@ These rules are checked too:
   a large batch and no other job (test/bad_batch.sh).
 - The fields of the replies, and the defaults and limits of the requests.
 - That every route refuses a filter that it doesn't take, in the query or in the body.
+- That a report's message is read as it was sent, apart from lone halves of surrogate pairs, and that
+  a report ignores its `Idempotency-Key`.
 - That a repeated submission, claim or call for many jobs is done once, and that a repeated claim
   gets 409 after its lease has ended.
 - Who may call each route, that a producer's other requests don't show another's job, and that
@@ -315,4 +318,5 @@ These rules are checked too:
 - That nothing is lost or doubled by a crash, a bad disk or callers who race, and that no request
   panics. The tests simulate faults, send generated requests, and drive the built program with many
   workers at once.
-- What's taken and what's refused when the disk is full.
+- What's taken and what's refused when the disk is full, such as that a report with a 500-byte
+  message is taken for the longest kind, `unique_key` and names.
