@@ -1,12 +1,9 @@
 // Who may call each route, and what a producer can learn of other producers' jobs.
 import server/scenarios { anonymous, checkpoint, served_routes, wait }
 import server/two_worlds
-import ./clients { claim_job, client, submit, submit_keyed, token_settings }
-import ./main
+import ./clients { claim_job, client, submit, submit_keyed, with_server }
 
 with scenarios
-
-fn with_server(scene: fn()) { scenarios.run(main.main, settings: token_settings, scene) }
 
 // A route that's added fails the test until it's listed here.
 // shop is a producer, wes is a worker and olga is an operator. The status is what those who are

@@ -1,13 +1,19 @@
-// The callers that the scenes use, and their usual requests.
+// What the scenes share: the server, its callers and their usual requests. A scene runs the real
+// server on a simulated network, disk and clock.
 import json
 import time
 import server/scenarios { Reply, TestClient, as_user, move_clock }
+import ./main
 
-pub const token_settings: List<Text> = [
+const token_settings: List<Text> = [
   "PRODUCER_TOKENS=shop:shop-0123456789abcdef,blog:blog-0123456789abcdef",
   "WORKER_TOKENS=wes:wes-0123456789abcdef,wanda:wanda-0123456789abcdef",
   "OPERATOR_TOKENS=olga:olga-0123456789abcdef",
 ]
+
+pub fn with_server(settings: [Text] = token_settings, scene: fn()) {
+  scenarios.run(main.main, settings: settings, scene)
+}
 
 pub fn client(name: Str) -> TestClient {
   as_user(name).with_header("authorization", "Bearer {name}-0123456789abcdef")

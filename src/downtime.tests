@@ -3,13 +3,10 @@ import server/scenarios {
   Reply, kill, main_host, move_clock, power_loss, send_sigterm, set_disk_fault, start, wait,
 }
 import ./clients {
-  claim_job, client, history, is_paused, pause, report, show, submit, time_at, token_settings,
+  claim_job, client, history, is_paused, pause, report, show, submit, time_at, with_server,
 }
-import ./main
 
 with scenarios
-
-fn with_server(scene: fn()) { scenarios.run(main.main, settings: token_settings, scene) }
 
 fn be_down_for(downtime: Duration) {
   kill()

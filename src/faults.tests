@@ -4,13 +4,10 @@ import tasks
 import server/scenarios { checkpoint, kill, main_host, move_clock, set_disk_fault, start, wait }
 import ./clients {
   claim_job, client, history, hold, is_paused, park, park_many, pause, report, revive_many, show,
-  show_kind, submit, submit_keyed, submit_mail, time_at, token_settings,
+  show_kind, submit, submit_keyed, submit_mail, time_at, with_server,
 }
-import ./main
 
 with scenarios
-
-fn with_server(scene: fn()) { scenarios.run(main.main, settings: token_settings, scene) }
 
 test "whatever fails, a submission that's retried is counted once" {
   with_server(() => {
@@ -251,7 +248,7 @@ test "with only the reserve left, the largest report with a 500-byte message is 
     "OPERATOR_TOKENS=olga:olga-0123456789abcdef",
   ]
 
-  scenarios.run(main.main, settings: settings, () => {
+  with_server(settings, () => {
     kind = "k".repeat(100)
     for _ in 0..20 {
       _ = submit(kind)

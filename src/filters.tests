@@ -2,13 +2,10 @@
 import json
 import server/scenarios { anonymous, served_routes }
 import ./clients {
-  claim_job, client, park, park_many, release, show_kind, submit, submit_mail, token_settings,
+  claim_job, client, park, park_many, release, show_kind, submit, submit_mail, with_server,
 }
-import ./main
 
 with scenarios
-
-fn with_server(scene: fn()) { scenarios.run(main.main, settings: token_settings, scene) }
 
 test "a change with a filter in the wrong place is refused" {
   with_server(() => {

@@ -2,13 +2,10 @@
 import server/scenarios { kill, move_clock, start, wait }
 import ./clients {
   claim_job, client, history, hold, is_paused, release, report, revive, show, show_kind, submit,
-  submit_mail, token_settings,
+  submit_mail, with_server,
 }
-import ./main
 
 with scenarios
-
-fn with_server(scene: fn()) { scenarios.run(main.main, settings: token_settings, scene) }
 
 test "a held kind hands out nothing, and an attempt that overlaps the hold is excused" {
   with_server(() => {

@@ -1,13 +1,11 @@
 // These tests run the real server on a simulated network, disk and clock.
 import tasks
 import server/scenarios { anonymous, kill, start, wait }
-import ./clients { claim_job, client, submit, token_settings }
+import ./clients { claim_job, client, submit, with_server }
 
 with scenarios
 
 const mail_job = `{"kind":"mail","payload":1}`
-
-fn with_server(scene: fn()) { scenarios.run(main, settings: token_settings, scene) }
 
 test "a submission that's repeated with its key makes one job, even across a crash" {
   with_server(() => {

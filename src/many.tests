@@ -3,13 +3,10 @@ import json
 import server/scenarios { kill, move_clock, start }
 import ./clients {
   Mail, claim_job, client, hold, park_many, pause, report, revive_many, show, show_kind, submit,
-  submit_mail, token_settings,
+  submit_mail, with_server,
 }
-import ./main
 
 with scenarios
-
-fn with_server(scene: fn()) { scenarios.run(main.main, settings: token_settings, scene) }
 
 fn Mail.state_of(self, number: Int) -> Text { show(@id(number)).text_at("state") }
 

@@ -3,13 +3,10 @@ import time
 import server/scenarios { kill, move_clock, start, wait }
 import ./clients {
   claim_job, client, history, is_paused, park, report, revive, show, show_kind, submit, submit_mail,
-  token_settings,
+  with_server,
 }
-import ./main
 
 with scenarios
-
-fn with_server(scene: fn()) { scenarios.run(main.main, settings: token_settings, scene) }
 
 test "a waiting job is parked with its attempts and no new row, and can be revived" {
   with_server(() => {

@@ -2,13 +2,10 @@
 import tasks
 import server/scenarios { move_clock, power_loss, start, wait }
 import ./clients {
-  claim_job, client, history, is_paused, pause, report, revive, show, submit, token_settings,
+  claim_job, client, history, is_paused, pause, report, revive, show, submit, with_server,
 }
-import ./main
 
 with scenarios
-
-fn with_server(scene: fn()) { scenarios.run(main.main, settings: token_settings, scene) }
 
 test "a paused kind holds its jobs until a trial succeeds, and other kinds go on" {
   with_server(() => {

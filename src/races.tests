@@ -4,13 +4,10 @@ import time
 import server/scenarios { checkpoint, move_clock, wait }
 import ./clients {
   claim_job, client, history, hold, is_paused, park, park_many, pause, release, report, revive,
-  show, show_kind, submit, submit_keyed, submit_mail, token_settings,
+  show, show_kind, submit, submit_keyed, submit_mail, with_server,
 }
-import ./main
 
 with scenarios
-
-fn with_server(scene: fn()) { scenarios.run(main.main, settings: token_settings, scene) }
 
 test "of two reports that disagree, one is taken and the other is refused" {
   with_server(() => {

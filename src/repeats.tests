@@ -1,11 +1,8 @@
 // Scenes about a claim that's sent again with its Idempotency-Key.
 import server/scenarios { Reply, kill, move_clock, start, wait }
-import ./clients { claim_job, client, pause, report, show, submit, token_settings }
-import ./main
+import ./clients { claim_job, client, pause, report, show, submit, with_server }
 
 with scenarios
-
-fn with_server(scene: fn()) { scenarios.run(main.main, settings: token_settings, scene) }
 
 fn claim_with_key() -> Reply {
   wes = client("wes").with_header("idempotency-key", "claim-1")

@@ -1,11 +1,8 @@
 // Scenes that compare whole replies, since workers and operators act on every field of them.
 import server/scenarios { Reply, move_clock, wait }
-import ./clients { claim_job, client, history, pause, report, revive, show, submit, token_settings }
-import ./main
+import ./clients { claim_job, client, history, pause, report, revive, show, submit, with_server }
 
 with scenarios
-
-fn with_server(scene: fn()) { scenarios.run(main.main, settings: token_settings, scene) }
 
 // In `expected`, ID stands for the job's id, and a time is just its hour, minute and second. A
 // scene begins at 09:00:00, and all of its requests together take less than a second.

@@ -1,11 +1,8 @@
 // Scenes about what a report may carry.
 import server/scenarios
-import ./clients { claim_job, client, history, park, show, submit, token_settings }
-import ./main
+import ./clients { claim_job, client, history, park, show, submit, with_server }
 
 with scenarios
-
-fn with_server(scene: fn()) { scenarios.run(main.main, settings: token_settings, scene) }
 
 test "a report is taken though its message was cut inside an emoji" {
   with_server(() => {

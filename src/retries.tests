@@ -1,11 +1,8 @@
 // Scenes about one job's attempts.
 import server/scenarios { kill, move_clock, start, wait }
-import ./clients { claim_job, client, history, report, revive, show, submit, token_settings }
-import ./main
+import ./clients { claim_job, client, history, report, revive, show, submit, with_server }
 
 with scenarios
-
-fn with_server(scene: fn()) { scenarios.run(main.main, settings: token_settings, scene) }
 
 test "a job that succeeds is done for good" {
   with_server(() => {

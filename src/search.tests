@@ -4,13 +4,10 @@ import server/access_test { Customer }
 import server/request_search
 import server/scenarios { move_clock }
 import ./clients {
-  claim_job, client, hold, park, pause, release, report, revive, submit, token_settings,
+  claim_job, client, hold, park, pause, release, report, revive, submit, with_server,
 }
-import ./main
 
 with scenarios
-
-fn with_server(scene: fn()) { scenarios.run(main.main, settings: token_settings, scene) }
 
 // Chance would seldom pause a kind, so this leaves one with parked jobs, a waiting job and a trial.
 fn set_up(kind: Str) -> Customer {

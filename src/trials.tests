@@ -2,13 +2,10 @@
 import server/scenarios { kill, move_clock, start, wait }
 import ./clients {
   claim_job, history, is_paused, park, pause, report, revive, show, submit, submit_mail,
-  token_settings,
+  with_server,
 }
-import ./main
 
 with scenarios
-
-fn with_server(scene: fn()) { scenarios.run(main.main, settings: token_settings, scene) }
 
 test "a good job doesn't wait behind a backlog of hopeless ones" {
   with_server(() => {

@@ -4,13 +4,10 @@ import time
 import server/scenarios { Reply, kill, move_clock, start, wait }
 import ./clients {
   claim_job, client, history, hold, park, pause, report, revive, show, show_kind, submit,
-  submit_keyed, token_settings,
+  submit_keyed, with_server,
 }
-import ./main
 
 with scenarios
-
-fn with_server(scene: fn()) { scenarios.run(main.main, settings: token_settings, scene) }
 
 // Submits a job of kind "mail" that has these other fields.
 fn submit_with(fields: Str) -> Reply {
