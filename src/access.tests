@@ -1,7 +1,7 @@
 // Who may call each route, and what a producer can learn of other producers' jobs.
 import server/scenarios { anonymous, checkpoint, served_routes, wait }
 import server/two_worlds
-import ./clients { claim_job, client, submit, submit_keyed, with_server }
+import ./clients { claim_job, client, report, submit, submit_keyed, with_server }
 
 with scenarios
 
@@ -72,13 +72,14 @@ test "a producer can't tell that another has a job waiting with the same unique 
 test "a payload, a unique key, a failure's message and a token are never logged" {
   with_server(() => {
     since = checkpoint()
-    id = client("shop").post("/jobs", `{"kind":"mail","payload":"ann@example.com"}`).text_at("id")
+    _ = client("shop").post("/jobs", `{"kind":"mail","payload":"ann@example.com"}`)
     expect client("shop").post("/jobs", `{"kind":"","payload":"ann@example.com"}`).status() == 400
     expect [1, 1, 20].map(times => submit_keyed("ann@example.com".repeat(times)).status())
       == [201, 200, 400]
-    _ = claim_job(["mail"])
-    failure = `{"outcome":"permanent_failure","message":"no mailbox for ann@example.com"}`
-    for worker in ["wanda", "wes"] { _ = client(worker).put("/jobs/{id}/attempts/1", failure) }
+    claimed = claim_job(["mail"])
+    for worker in ["wanda", "wes"] {
+      _ = report(claimed, "permanent_failure", worker, "no mailbox for ann@example.com")
+    }
 
     wait(10s)
     expect since.places_reached("wanda") == [:log]

@@ -19,6 +19,11 @@ pub fn client(name: Str) -> TestClient {
   as_user(name).with_header("authorization", "Bearer {name}-0123456789abcdef")
 }
 
+// Returns a client that sends this Idempotency-Key with every request.
+pub fn client_with_key(name: Str, key: Str) -> TestClient {
+  client(name).with_header("idempotency-key", key)
+}
+
 pub fn time_at(reply: Reply, path: Str) -> Moment {
   time.parse(reply.text_at(path)) else panic("that field is a time")
 }
@@ -40,9 +45,23 @@ pub fn claim_job(kinds: [Str], lease_seconds: Int = 300, worker: Str = "wes") ->
 }
 
 // Reports on the attempt that a claim's reply began.
-pub fn report(claimed: Reply, outcome: Str, worker: Str = "wes") -> Reply {
-  path = "/jobs/{claimed.text_at("id")}/attempts/{claimed.int_at("lease.attempt")}"
-  client(worker).put(path, json.object().put("outcome", outcome).finish())
+pub fn report(claimed: Reply, outcome: Str, worker: Str = "wes", message: Text? = none) -> Reply {
+  report_from(client(worker), claimed, outcome, message)
+}
+
+pub fn report_from(
+  sender: TestClient,
+  claimed: Reply,
+  outcome: Str,
+  message: Text? = none,
+) -> Reply {
+  var body = json.object().put("outcome", outcome)
+  if message is some(text) { body = body.put("message", text) }
+  sender.put(report_path(claimed), body.finish())
+}
+
+pub fn report_path(claimed: Reply) -> Text {
+  "/jobs/{claimed.text_at("id")}/attempts/{claimed.int_at("lease.attempt")}"
 }
 
 pub fn show(id: Str) -> Reply { client("olga").get("/jobs/{id}") }
@@ -51,6 +70,7 @@ pub fn history(id: Str) -> Reply { client("olga").get("/jobs/{id}/attempts") }
 pub fn park(id: Str) -> Reply { client("olga").post("/jobs/{id}/park", "") }
 pub fn revive(id: Str) -> Reply { client("olga").post("/jobs/{id}/revive", "") }
 
+pub fn totals() -> Reply { client("olga").get("/totals") }
 pub fn show_kind(kind: Str) -> Reply { client("olga").get("/kinds/{kind}") }
 pub fn hold(kind: Str) -> Reply { client("olga").post("/kinds/{kind}/hold", "") }
 pub fn release(kind: Str) -> Reply { client("olga").post("/kinds/{kind}/release", "") }
@@ -68,9 +88,7 @@ pub fn pause(kind: Str) {
   expect is_paused(kind)
 }
 
-pub fn is_paused(kind: Str) -> Bool {
-  client("olga").get("/kinds/{kind}").json_at("paused") == "true"
-}
+pub fn is_paused(kind: Str) -> Bool { show_kind(kind).json_at("paused") == "true" }
 
 // The jobs of kind "mail", which are numbered from 1 in the order that they were submitted.
 pub data Mail { ids: List<Text> }

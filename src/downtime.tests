@@ -3,7 +3,7 @@ import server/scenarios {
   Reply, kill, main_host, move_clock, power_loss, send_sigterm, set_disk_fault, start, wait,
 }
 import ./clients {
-  claim_job, client, history, is_paused, pause, report, show, submit, time_at, with_server,
+  claim_job, history, is_paused, pause, report, show, show_kind, submit, time_at, with_server,
 }
 
 with scenarios
@@ -41,7 +41,7 @@ test "leases that run out while the server is down cost nothing, and pause nothi
       expect rows.json_at("items.0.trial") == "false" and rows.json_at("items.0.excused") == "true"
     }
 
-    expect not is_paused("mail") and client("olga").get("/kinds/mail").int_at("pauses") == 0
+    expect not is_paused("mail") and show_kind("mail").int_at("pauses") == 0
     late = report(claims[0], "success")
     expect late.status() == 409 and late.text_at("error") == "lease_expired"
   })
@@ -121,7 +121,7 @@ test "a trial whose lease runs out while the server is down is a failed trial" {
     _ = claim_job(["mail"], lease_seconds: 2)
     be_down_for(3s)
     wait(1s)
-    kind = client("olga").get("/kinds/mail")
+    kind = show_kind("mail")
     expect is_paused("mail") and not kind.contains("trial_job")
     expect time_at(kind, "next_trial_at") == time_at(history(id), "items.0.ended_at") + 30s
     expect show(id).int_at("attempts_left") == 5
@@ -154,7 +154,7 @@ test "leases that run out while the disk refuses every write cost nothing, and p
       expect rows.json_at("items.0.excused") == "true"
     }
 
-    expect not is_paused("mail") and client("olga").get("/kinds/mail").int_at("pauses") == 0
+    expect not is_paused("mail") and show_kind("mail").int_at("pauses") == 0
   })
 }
 
@@ -167,8 +167,7 @@ test "so do those that a frozen process or a clock set forward takes back late" 
       expect show(claimed.text_at("id")).int_at("attempts_left") == 1
     }
 
-    expect client("olga").get("/kinds/mail").int_at("counts.waiting") == 12
-      and not is_paused("mail")
+    expect show_kind("mail").int_at("counts.waiting") == 12 and not is_paused("mail")
   })
 }
 
@@ -180,7 +179,7 @@ test "a trial that's taken back 40 seconds late is a failed trial" {
     _ = claim_job(["mail"], lease_seconds: 2)
     move_clock(42s)
     wait(2s)
-    kind = client("olga").get("/kinds/mail")
+    kind = show_kind("mail")
     expect is_paused("mail") and kind.int_at("pauses") == 1 and not kind.contains("trial_job")
     expect time_at(kind, "next_trial_at") == time_at(history(id), "items.0.ended_at") + 30s
     expect show(id).int_at("attempts_left") == 5

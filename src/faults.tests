@@ -3,20 +3,20 @@ import json
 import tasks
 import server/scenarios { checkpoint, kill, main_host, move_clock, set_disk_fault, start, wait }
 import ./clients {
-  claim_job, client, history, hold, is_paused, park, park_many, pause, report, revive_many, show,
-  show_kind, submit, submit_keyed, submit_mail, time_at, with_server,
+  claim_job, client, client_with_key, history, hold, is_paused, park, park_many, pause, report,
+  report_from, revive_many, show, show_kind, submit, submit_keyed, submit_mail, time_at, totals,
+  with_server,
 }
 
 with scenarios
 
 test "whatever fails, a submission that's retried is counted once" {
   with_server(() => {
-    shop = client("shop").with_header("idempotency-key", "order-17")
+    shop = client_with_key("shop", "order-17")
     body = `{"kind":"mail","payload":1}`
     _ = simulate(() => shop.post("/jobs", body))
     expect shop.post("/jobs", body).status() == 201
-    expect client("olga").get("/totals").body
-      == `{"submitted":1,"counts":{"waiting":1,"running":0,"done":0,"parked":0}}`
+    expect totals().body == `{"submitted":1,"counts":{"waiting":1,"running":0,"done":0,"parked":0}}`
   })
 }
 
@@ -29,8 +29,7 @@ test "whatever fails, two submissions with one key leave one job, if either is a
       expect last.status() == 200 and last.body == reply.body
     }
 
-    expect client("olga").get("/totals").body
-      == `{"submitted":1,"counts":{"waiting":1,"running":0,"done":0,"parked":0}}`
+    expect totals().body == `{"submitted":1,"counts":{"waiting":1,"running":0,"done":0,"parked":0}}`
   })
 }
 
@@ -84,7 +83,7 @@ test "whatever fails, a claim that's retried gets the one trial" {
     pause("mail")
     ids = [submit("mail"), submit("mail")]
     move_clock(30s)
-    wes = client("wes").with_header("idempotency-key", "claim-1")
+    wes = client_with_key("wes", "claim-1")
     body = `{"kinds":["mail"],"lease_seconds":86400}`
     due_by = checkpoint().at
     _ = simulate(() => wes.post("/claims", body))
@@ -104,7 +103,7 @@ test "whatever fails, a claim that's retried gets the one trial" {
 test "whatever fails, a call for many jobs makes all of its changes or none" {
   with_server(() => {
     _ = submit_mail(5)
-    olga = client("olga").with_header("idempotency-key", "batch-1")
+    olga = client_with_key("olga", "batch-1")
     reply = simulate(() => olga.post("/kinds/mail/park", "\{}"))
     parked = client("olga").get("/jobs?state=parked").int_at("items.size")
     expect parked == 5 or (parked == 0 and reply.end is not :status(200))
@@ -151,11 +150,10 @@ test "with only the reserve left, a report is taken, and no more work goes out" 
 test "a report that's too long for the reserve can be sent again with a shorter message" {
   with_server(() => {
     id = submit("mail")
-    _ = claim_job(["mail"])
+    claimed = claim_job(["mail"])
     fill_disk()
     for (size, status) in [(2_000, 507), (500, 200)] {
-      body = json.object().put("outcome", "success").put("message", "x".repeat(size)).finish()
-      expect client("wes").put("/jobs/{id}/attempts/1", body).status() == status
+      expect report(claimed, "success", message: "x".repeat(size)).status() == status
     }
 
     expect history(id).text_at("items.0.message").size == 500
@@ -173,7 +171,7 @@ test "with only the reserve left, a lease that runs out is taken back" {
     wait(22s)
     expect show(id).text_at("state") == if is_trial { "waiting" } else { "parked" }
     expect history(id).text_at("items.0.outcome") == "lease_expired"
-    expect client("olga").get("/totals").int_at("counts.running") == 0
+    expect totals().int_at("counts.running") == 0
   })
 }
 
@@ -208,11 +206,10 @@ test "with only the reserve left, a job with the longest kind and key can still 
   with_server(() => {
     (kind, key) = ("k".repeat(100), each("x", "\0").repeat(200))
     id = submit_keyed(key, kind).text_at("id")
-    _ = claim_job([kind], lease_seconds: 20)
+    claimed = claim_job([kind], lease_seconds: 20)
     fill_disk()
     if each(false, true) {
-      body = json.object().put("outcome", "temporary_failure").put("message", "x".repeat(500))
-      expect client("wes").put("/jobs/{id}/attempts/1", body.finish()).status() == 200
+      expect report(claimed, "temporary_failure", message: "x".repeat(500)).status() == 200
     } else {
       wait(22s)
     }
@@ -225,13 +222,11 @@ test "with only the reserve left, a report is taken though it has an Idempotency
   with_server(() => {
     kind = "k".repeat(100)
     id = submit_keyed("x".repeat(200), kind).text_at("id")
-    _ = claim_job([kind])
+    claimed = claim_job([kind])
     fill_disk()
-    wes = client("wes").with_header("idempotency-key", "7".repeat(36))
-    body =
-      json.object().put("outcome", "temporary_failure").put("message", "x".repeat(500)).finish()
+    wes = client_with_key("wes", "7".repeat(36))
     for _ in 0..2 {
-      expect wes.put("/jobs/{id}/attempts/1", body).status() == 200
+      expect report_from(wes, claimed, "temporary_failure", "x".repeat(500)).status() == 200
       expect show(id).text_at("state") == "waiting" and show(id).int_at("attempts_left") == 4
       expect history(id).int_at("items.size") == 1
     }
@@ -256,16 +251,16 @@ test "with only the reserve left, the largest report with a 500-byte message is 
     }
 
     id = submit_keyed(each("x", "\0").repeat(200), kind, producer).text_at("id")
-    _ = claim_job([kind], worker: worker)
+    claimed = claim_job([kind], worker: worker)
     fill_disk()
-    var sender = client(worker)
-    if each(false, true) {
-      sender = sender.with_header("idempotency-key", "7".repeat(255))
+    sender = if each(false, true) {
+      client_with_key(worker, "7".repeat(255))
+    } else {
+      client(worker)
     }
 
     outcome = each("success", "temporary_failure", "permanent_failure")
-    body = json.object().put("outcome", outcome).put("message", "\0".repeat(500)).finish()
-    expect sender.put("/jobs/{id}/attempts/1", body).status() == 200
+    expect report_from(sender, claimed, outcome, "\0".repeat(500)).status() == 200
     expect history(id).text_at("items.0.outcome") == outcome
   })
 }
@@ -275,7 +270,7 @@ test "with only the reserve left, a submission is answered only if it has nothin
     first = submit_keyed()
     fill_disk()
     expect submit_keyed().body == first.body and submit_keyed("b").status() == 507
-    shop = client("shop").with_header("idempotency-key", "edit-2")
+    shop = client_with_key("shop", "edit-2")
     expect shop.post("/jobs", `{"kind":"mail","payload":1,"unique_key":"a"}`).status() == 507
   })
 }

@@ -1,7 +1,7 @@
 // These tests run the real server on a simulated network, disk and clock.
 import tasks
 import server/scenarios { anonymous, kill, start, wait }
-import ./clients { claim_job, client, submit, with_server }
+import ./clients { claim_job, client, client_with_key, show_kind, submit, totals, with_server }
 
 with scenarios
 
@@ -9,7 +9,7 @@ const mail_job = `{"kind":"mail","payload":1}`
 
 test "a submission that's repeated with its key makes one job, even across a crash" {
   with_server(() => {
-    shop = client("shop").with_header("idempotency-key", "order-17")
+    shop = client_with_key("shop", "order-17")
     first = shop.post("/jobs", mail_job)
     expect first.status() == 201
     kill()
@@ -20,7 +20,7 @@ test "a submission that's repeated with its key makes one job, even across a cra
 
 test "a submission's key is remembered for a day" {
   with_server(() => {
-    shop = client("shop").with_header("idempotency-key", "order-17")
+    shop = client_with_key("shop", "order-17")
     first = shop.post("/jobs", mail_job)
     wait(24h - 1m, jumps: 10)
     expect shop.post("/jobs", mail_job).body == first.body
@@ -79,10 +79,9 @@ test "operators see the counts of each kind, and their totals" {
   with_server(() => {
     for kind in ["mail", "thumbnail", "mail"] { _ = submit(kind) }
     olga = client("olga")
-    expect olga.get("/totals").body
-      == `{"submitted":3,"counts":{"waiting":3,"running":0,"done":0,"parked":0}}`
-    expect olga.get("/kinds/mail").int_at("counts.waiting") == 2
-    expect olga.get("/kinds/video").status() == 404
+    expect totals().body == `{"submitted":3,"counts":{"waiting":3,"running":0,"done":0,"parked":0}}`
+    expect show_kind("mail").int_at("counts.waiting") == 2
+    expect show_kind("video").status() == 404
 
     first = olga.get("/kinds?limit=1")
     expect first.int_at("items.size") == 1 and first.text_at("items.0.name") == "mail"
@@ -107,8 +106,7 @@ test "jobs go out by priority and then by age, across the kinds that a worker as
     }
 
     expect claim_job(["mail", "video", "thumbnail"]).status() == 204
-    expect client("olga").get("/totals").json_at("counts")
-      == `{"waiting":1,"running":4,"done":0,"parked":0}`
+    expect totals().json_at("counts") == `{"waiting":1,"running":4,"done":0,"parked":0}`
   })
 }
 

@@ -2,8 +2,8 @@
 import json
 import server/scenarios { kill, move_clock, start }
 import ./clients {
-  Mail, claim_job, client, hold, park_many, pause, report, revive_many, show, show_kind, submit,
-  submit_mail, with_server,
+  Mail, claim_job, client, client_with_key, hold, park_many, pause, report, revive_many, show,
+  show_kind, submit, submit_mail, with_server,
 }
 
 with scenarios
@@ -20,7 +20,7 @@ test "a call changes the earliest thousand jobs that match, and its repeat chang
 
     _ = mail.expect_claim(1)
     filter = `{"producer":"shop"}`
-    olga = client("olga").with_header("idempotency-key", "batch-1")
+    olga = client_with_key("olga", "batch-1")
     for _ in 0..2 {
       expect olga.post("/kinds/mail/park", filter).body == `{"changed":1000,"more":true}`
       expect show_kind("mail").int_at("counts.parked") == 1_000

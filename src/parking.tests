@@ -1,9 +1,8 @@
 // Scenes about a job that an operator parks.
-import time
 import server/scenarios { kill, move_clock, start, wait }
 import ./clients {
-  claim_job, client, history, is_paused, park, report, revive, show, show_kind, submit, submit_mail,
-  with_server,
+  claim_job, client_with_key, history, is_paused, park, report, revive, show, show_kind, submit,
+  submit_mail, time_at, with_server,
 }
 
 with scenarios
@@ -39,9 +38,9 @@ test "parking a trial's job ends it as a failed trial" {
     again = park(mail.id(30))
     expect again.status() == 409 and again.text_at("error") == "not_parkable"
 
-    ended_at = time.parse(rows.text_at("items.0.ended_at")) else panic("a row ends at a time")
+    ended_at = time_at(rows, "items.0.ended_at")
     expect is_paused("mail")
-    expect time.parse(show_kind("mail").text_at("next_trial_at")) == ended_at + 30s
+    expect time_at(show_kind("mail"), "next_trial_at") == ended_at + 30s
     _ = mail.expect_trial(11)
   })
 }
@@ -60,7 +59,7 @@ test "a stopped attempt costs nothing, and isn't one of its kind's recent attemp
 test "a stopped lease isn't handed out again, taken back or mistaken for the next" {
   with_server(() => {
     id = submit("mail")
-    wes = client("wes").with_header("idempotency-key", "claim-1")
+    wes = client_with_key("wes", "claim-1")
     body = `{"kinds":["mail"],"lease_seconds":2}`
     first = wes.post("/claims", body)
     _ = park(id)

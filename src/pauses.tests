@@ -2,7 +2,7 @@
 import tasks
 import server/scenarios { move_clock, power_loss, start, wait }
 import ./clients {
-  claim_job, client, history, is_paused, pause, report, revive, show, submit, with_server,
+  claim_job, history, is_paused, pause, report, revive, show, show_kind, submit, with_server,
 }
 
 with scenarios
@@ -17,7 +17,7 @@ test "a paused kind holds its jobs until a trial succeeds, and other kinds go on
     move_clock(30s)
     trial = claim_job(["mail"])
     expect trial.json_at("lease.trial") == "true" and claim_job(["mail"]).status() == 204
-    expect client("olga").get("/kinds/mail").text_at("trial_job") == ids[2]
+    expect show_kind("mail").text_at("trial_job") == ids[2]
 
     _ = report(trial, "success")
     expect not is_paused("mail")

@@ -1,10 +1,9 @@
 // Scenes in which several callers act on one job at the same time, in many orders.
 import tasks
-import time
 import server/scenarios { checkpoint, move_clock, wait }
 import ./clients {
-  claim_job, client, history, hold, is_paused, park, park_many, pause, release, report, revive,
-  show, show_kind, submit, submit_keyed, submit_mail, with_server,
+  claim_job, client_with_key, history, hold, is_paused, park, park_many, pause, release, report,
+  revive, show, show_kind, submit, submit_keyed, submit_mail, time_at, totals, with_server,
 }
 
 with scenarios
@@ -28,7 +27,7 @@ test "when a trial's report meets the end of its lease, the kind reopens only if
     id = submit("mail")
     move_clock(30s)
     trial = claim_job(["mail"], lease_seconds: 1)
-    ends_at = time.parse(trial.text_at("lease.ends_at")) else panic("a lease ends at a time")
+    ends_at = time_at(trial, "lease.ends_at")
     wait(Duration.from_ms(ends_at.ms() - checkpoint().at) - each(0ms, 5ms, 10ms, 50ms))
     status = simulate(only: [], () => report(trial, "success").status())
     wait(3s)
@@ -49,15 +48,14 @@ test "when two operators revive a job, it's put in line once" {
     _ = report(claim_job(["mail"]), "permanent_failure")
     statuses = simulate(only: [], () => tasks.map_index(2, _ => revive(id).status()))
     expect statuses.sorted() == [200, 409]
-    expect client("olga").get("/totals").json_at("counts")
-      == `{"waiting":1,"running":0,"done":0,"parked":0}`
+    expect totals().json_at("counts") == `{"waiting":1,"running":0,"done":0,"parked":0}`
   })
 }
 
 test "a claim and its own repeat get the same job" {
   with_server(() => {
     ids = [submit("mail"), submit("mail")]
-    wes = client("wes").with_header("idempotency-key", "claim-1")
+    wes = client_with_key("wes", "claim-1")
     replies =
       simulate(only: [], () => tasks.map_index(2, _ => wes.post("/claims", `{"kinds":["mail"]}`)))
     expect replies[0].text_at("id") == ids[0] and replies[1].body == replies[0].body

@@ -1,11 +1,11 @@
 // Scenes about a claim that's sent again with its Idempotency-Key.
 import server/scenarios { Reply, kill, move_clock, start, wait }
-import ./clients { claim_job, client, pause, report, show, submit, with_server }
+import ./clients { claim_job, client, client_with_key, pause, report, show, submit, with_server }
 
 with scenarios
 
 fn claim_with_key() -> Reply {
-  wes = client("wes").with_header("idempotency-key", "claim-1")
+  wes = client_with_key("wes", "claim-1")
   wes.post("/claims", `{"kinds":["mail"],"lease_seconds":20}`)
 }
 
@@ -63,7 +63,7 @@ test "two workers who choose the same key get different jobs" {
   with_server(() => {
     ids = [submit("mail"), submit("mail")]
     expect claim_with_key().text_at("id") == ids[0]
-    wanda = client("wanda").with_header("idempotency-key", "claim-1")
+    wanda = client_with_key("wanda", "claim-1")
     expect wanda.post("/claims", `{"kinds":["mail"],"lease_seconds":20}`).text_at("id") == ids[1]
   })
 }

@@ -1,6 +1,8 @@
 // Scenes that compare whole replies, since workers and operators act on every field of them.
 import server/scenarios { Reply, move_clock, wait }
-import ./clients { claim_job, client, history, pause, report, revive, show, submit, with_server }
+import ./clients {
+  claim_job, client, history, pause, report, revive, show, show_kind, submit, with_server,
+}
 
 with scenarios
 
@@ -60,10 +62,9 @@ test "a job that's sent with no options is shown in full at each stage" {
 test "a history tells a charged attempt, an excused one and a trial apart, with their times" {
   with_server(() => {
     id = submit("mail")
-    _ = claim_job(["mail"], worker: "wanda")
+    charged = claim_job(["mail"], worker: "wanda")
     move_clock(2s)
-    failure = `{"outcome":"temporary_failure","message":"relay is down"}`
-    _ = client("wanda").put("/jobs/{id}/attempts/1", failure)
+    _ = report(charged, "temporary_failure", "wanda", "relay is down")
 
     move_clock(10s)
     overlapping = claim_job(["mail"])
@@ -98,29 +99,28 @@ test "a history tells a charged attempt, an excused one and a trial apart, with 
 
 test "a kind is shown in full while it's paused, on trial, reopened and paused again" {
   with_server(() => {
-    olga = client("olga")
     pause("mail")
     id = submit("mail")
-    expect_body(olga.get("/kinds/mail"), id, """
+    expect_body(show_kind("mail"), id, """
       \{"name":"mail","submitted":11,"counts":\{"waiting":1,"running":0,"done":0,"parked":10},
       "pauses":1,"paused":true,"held":false,"next_trial_at":"09:00:30"}
       """)
 
     move_clock(30s)
     trial = claim_job(["mail"])
-    expect_body(olga.get("/kinds/mail"), id, """
+    expect_body(show_kind("mail"), id, """
       \{"name":"mail","submitted":11,"counts":\{"waiting":0,"running":1,"done":0,"parked":10},
       "pauses":1,"paused":true,"held":false,"trial_job":"ID"}
       """)
 
     _ = report(trial, "success")
-    expect_body(olga.get("/kinds/mail"), id, """
+    expect_body(show_kind("mail"), id, """
       \{"name":"mail","submitted":11,"counts":\{"waiting":0,"running":0,"done":1,"parked":10},
       "pauses":1,"paused":false,"held":false}
       """)
 
     pause("mail")
-    expect_body(olga.get("/kinds"), id, """
+    expect_body(client("olga").get("/kinds"), id, """
       \{"items":[
       \{"name":"mail","submitted":21,"counts":\{"waiting":0,"running":0,"done":1,"parked":20},
       "pauses":2,"paused":true,"held":false,"next_trial_at":"09:01:00"}

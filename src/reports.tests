@@ -1,14 +1,16 @@
 // Scenes about what a report may carry.
 import server/scenarios
-import ./clients { claim_job, client, history, park, show, submit, with_server }
+import ./clients {
+  claim_job, client, client_with_key, history, park, report_from, report_path, show, submit,
+  with_server,
+}
 
 with scenarios
 
 test "a report is taken though its message was cut inside an emoji" {
   with_server(() => {
     id = submit("mail")
-    _ = claim_job(["mail"])
-    (wes, path) = (client("wes"), "/jobs/{id}/attempts/1")
+    (wes, path) = (client("wes"), report_path(claim_job(["mail"])))
     expect wes.put(path, `{"outcome":"success","note":"sent"}`).status() == 400
     cut = `{"outcome":"success","message":"\ude00 sent \ud83d\ude00 \ud83d"}`
     expect wes.put(path, cut).status() == 200 and show(id).text_at("state") == "done"
@@ -46,9 +48,8 @@ test "any string will do as a message, and only its lone halves are changed" {
         pieces = [first, second, third].filter(piece => piece != :nothing)
         sent = pieces.map(piece => piece.as_sent).join("")
         id = submit("mail")
-        _ = claim_job(["mail"])
         body = "\{\"outcome\":\"success\",\"message\": \"{sent}\" }"
-        expect client("wes").put("/jobs/{id}/attempts/1", body).status() == 200
+        expect client("wes").put(report_path(claim_job(["mail"])), body).status() == 200
         expect history(id).text_at("items.0.message") == shown(pieces)
       }
     }
@@ -58,8 +59,7 @@ test "any string will do as a message, and only its lone halves are changed" {
 test "a message has to be a string or null, and the rest of a report has to be right" {
   with_server(() => {
     id = submit("mail")
-    _ = claim_job(["mail"])
-    (wes, path) = (client("wes"), "/jobs/{id}/attempts/1")
+    (wes, path) = (client("wes"), report_path(claim_job(["mail"])))
     for message in ["1", "true", `["\ud83d"]`, "\{}", `"\ud83"`, `"\x"`, `"a","message":"b"`] {
       expect wes.put(path, "\{\"outcome\":\"success\",\"message\":{message}}").status() == 400
     }
@@ -79,14 +79,13 @@ test "a message has to be a string or null, and the rest of a report has to be r
 test "a report ignores its Idempotency-Key" {
   with_server(() => {
     ids = [submit("mail"), submit("mail")]
-    for _ in ids { _ = claim_job(["mail"]) }
-    wes = client("wes").with_header("idempotency-key", "report-1")
-    (path, failure) = ("/jobs/{ids[0]}/attempts/1", `{"outcome":"temporary_failure"}`)
-    expect wes.put(path, failure).text_at("state") == "waiting"
+    claims = ids.map(_ => claim_job(["mail"]))
+    wes = client_with_key("wes", "report-1")
+    expect report_from(wes, claims[0], "temporary_failure").text_at("state") == "waiting"
     _ = park(ids[0])
-    again = wes.put(path, failure)
+    again = report_from(wes, claims[0], "temporary_failure")
     expect again.status() == 200 and again.text_at("state") == "parked"
-    expect wes.put("/jobs/{ids[1]}/attempts/1", `{"outcome":"success"}`).status() == 200
+    expect report_from(wes, claims[1], "success").status() == 200
     expect show(ids[1]).text_at("state") == "done"
   })
 }

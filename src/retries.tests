@@ -95,9 +95,7 @@ test "operators read a job's attempts in order" {
   with_server(() => {
     id = submit("mail")
     expect history(id).body == `{"items":[]}`
-    _ = claim_job(["mail"])
-    failure = `{"outcome":"temporary_failure","message":"relay is down"}`
-    _ = client("wes").put("/jobs/{id}/attempts/1", failure)
+    _ = report(claim_job(["mail"]), "temporary_failure", message: "relay is down")
     move_clock(10s)
     _ = report(claim_job(["mail"], worker: "wanda"), "success", "wanda")
 

@@ -42,9 +42,7 @@ test "trials take turns between the newest job and the oldest, however the first
     }
 
     for number in [11, 99, 12] { _ = report(mail.expect_trial(number), "temporary_failure") }
-    for number in [100, 11, 99, 12] {
-      expect show(mail.ids[number - 1]).int_at("attempts_left") == 5
-    }
+    for number in [100, 11, 99, 12] { expect show(mail.id(number)).int_at("attempts_left") == 5 }
   })
 }
 
@@ -74,7 +72,7 @@ test "a revived job has been attempted" {
     pause("mail")
     mail = submit_mail(3)
     _ = report(mail.expect_trial(3), "permanent_failure")
-    _ = revive(mail.ids[2])
+    _ = revive(mail.id(3))
     _ = report(mail.expect_trial(1), "temporary_failure")
     _ = mail.expect_trial(2)
   })

@@ -1,10 +1,9 @@
 // Scenes about submissions that have a `unique_key`.
 import tasks
-import time
 import server/scenarios { Reply, kill, move_clock, start, wait }
 import ./clients {
-  claim_job, client, history, hold, park, pause, report, revive, show, show_kind, submit,
-  submit_keyed, with_server,
+  claim_job, client, client_with_key, history, hold, park, pause, report, revive, show, show_kind,
+  submit, submit_keyed, time_at, with_server,
 }
 
 with scenarios
@@ -122,8 +121,8 @@ test "a running job is no match, but it's the earliest again once it waits for a
     move_clock(1s)
     matched = submit_keyed()
     expect id_of_match(matched) == first and matched.int_at("attempts_left") == 4
-    failed_at = time.parse(history(first).text_at("items.0.ended_at")) else panic("it's a time")
-    expect time.parse(matched.text_at("ready_at")) == failed_at + 10s
+    failed_at = time_at(history(first), "items.0.ended_at")
+    expect time_at(matched, "ready_at") == failed_at + 10s
     expect claim_job(["mail"]).text_at("id") == second
   })
 }
@@ -167,7 +166,7 @@ test "fifty submissions at once to a held kind make one job" {
 test "a match that's sent again with its Idempotency-Key gets its first reply" {
   with_server(() => {
     id = id_of_new(submit_keyed())
-    shop = client("shop").with_header("idempotency-key", "edit-2")
+    shop = client_with_key("shop", "edit-2")
     body = `{"kind":"mail","payload":2,"unique_key":"a"}`
     first = shop.post("/jobs", body)
     expect id_of_match(first) == id and claim_job(["mail"]).text_at("id") == id
