@@ -1,50 +1,30 @@
 // Who may call each route, and what a producer can learn of other producers' jobs.
-import server/scenarios { anonymous, checkpoint, served_routes, wait }
+import server/scenarios { anonymous, checkpoint, wait }
 import server/two_worlds
 import ./clients { claim_job, client, report, submit, submit_keyed, with_server }
+import ./endpoints { endpoints }
 
 with scenarios
 
-// A route that's added fails the test until it's listed here.
-// shop is a producer, wes is a worker and olga is an operator. The status is what those who are
-// allowed get, for a request about a running job that has no body and no query.
-const allowed: List<(Text, List<Text>, Int)> = [
-  ("POST /jobs", ["shop"], 400),
-  ("GET /jobs/:id", ["shop", "olga"], 200),
-  ("POST /claims", ["wes"], 400),
-  ("PUT /jobs/:id/attempts/:attempt", ["wes"], 400),
-  ("GET /jobs/:id/attempts", ["olga"], 200),
-  ("POST /jobs/:id/revive", ["olga"], 409),
-  ("POST /jobs/:id/park", ["olga"], 200),
-  ("GET /jobs", ["olga"], 400),
-  ("GET /kinds", ["olga"], 200),
-  ("GET /kinds/:name", ["olga"], 200),
-  ("POST /kinds/:name/hold", ["olga"], 200),
-  ("POST /kinds/:name/release", ["olga"], 200),
-  ("POST /kinds/:name/park", ["olga"], 400),
-  ("POST /kinds/:name/revive", ["olga"], 400),
-  ("GET /totals", ["olga"], 200),
-]
-
-test "each route refuses all but its own roles" {
+test "each route refuses all but its own roles, whether or not the request is a good one" {
   with_server(() => {
     id = submit("mail")
     _ = claim_job(["mail"])
-    served = served_routes().map(((method, pattern)) => "{method} {pattern}")
-    expect served.sorted() == (allowed.map(row => row.0) + ["GET /healthz"]).sorted()
     expect anonymous().get("/healthz").status() == 200
 
-    for (route, names, status) in allowed {
-      (method, pattern) = route.cut(' ')
-      path = (pattern else panic("a route has a path"))
-        .replace(":id", id)
-        .replace(":attempt", "1")
-        .replace(":name", "mail")
-      expect anonymous().call(method, path, "").status() == 401
-      expect client("stranger").call(method, path, "").status() == 401
-      for name in ["shop", "wes", "olga"] {
-        expect client(name).call(method, path, "").status()
-          == if names.has(name) { status } else { 403 }
+    for endpoint in endpoints {
+      (method, path) = (endpoint.method, endpoint.path(id))
+      others = ["shop", "wes", "olga"].filter(name => not endpoint.callers.has(name))
+      for (target, body) in [(path, ""), (endpoint.target(id), endpoint.body)] {
+        expect anonymous().call(method, target, body).status() == 401
+        expect client("stranger").call(method, target, body).status() == 401
+        for name in others {
+          expect client(name).call(method, target, body).status() == 403
+        }
+      }
+
+      for name in endpoint.callers {
+        expect client(name).call(method, path, "").status() == endpoint.bare_status
       }
     }
   })

@@ -1,9 +1,10 @@
 // Scenes about filters that a route doesn't take, in the query or in the body.
 import json
-import server/scenarios { anonymous, served_routes }
+import server/scenarios { anonymous }
 import ./clients {
   claim_job, client, park, park_many, release, show_kind, submit, submit_mail, with_server,
 }
+import ./endpoints { endpoints }
 
 with scenarios
 
@@ -46,53 +47,6 @@ test "a list with a filter that it doesn't take is refused" {
   })
 }
 
-// A request that works, and all the names that its route takes. It's about a running job, unless it
-// revives one.
-data Usual {
-  route: Text,
-  caller: Text = "olga",
-  query: Text = "",
-  body: Text = "\{}",
-  query_names: List<Text> = [],
-  body_names: List<Text> = [],
-}
-
-const paging: List<Text> = ["cursor", "limit"]
-const batch_filters: List<Text> = ["producer", "submitted_from", "submitted_before", "min_attempts"]
-
-const usual_requests: List<Usual> = [
-  Usual {
-    route: "POST /jobs",
-    caller: "shop",
-    body: `{"kind":"mail","payload":1}`,
-    body_names: ["kind", "payload", "priority", "max_attempts", "unique_key"],
-  },
-  Usual { route: "GET /jobs/:id", caller: "shop" },
-  Usual {
-    route: "POST /claims",
-    caller: "wes",
-    body: `{"kinds":["mail"]}`,
-    body_names: ["kinds", "lease_seconds"],
-  },
-  Usual {
-    route: "PUT /jobs/:id/attempts/:attempt",
-    caller: "wes",
-    body: `{"outcome":"success"}`,
-    body_names: ["outcome", "message"],
-  },
-  Usual { route: "GET /jobs/:id/attempts", query_names: paging },
-  Usual { route: "POST /jobs/:id/park" },
-  Usual { route: "POST /jobs/:id/revive" },
-  Usual { route: "GET /jobs", query: "state=waiting&", query_names: paging + ["state", "kind"] },
-  Usual { route: "GET /kinds", query_names: paging },
-  Usual { route: "GET /kinds/:name" },
-  Usual { route: "POST /kinds/:name/hold" },
-  Usual { route: "POST /kinds/:name/release" },
-  Usual { route: "POST /kinds/:name/park", body_names: batch_filters },
-  Usual { route: "POST /kinds/:name/revive", body_names: batch_filters + ["parked_for"] },
-  Usual { route: "GET /totals" },
-]
-
 // Filters that some route takes, with values that it would take, and some near misses.
 const filters: List<(Text, Text)> = [
   ("cursor", ""),
@@ -111,36 +65,27 @@ const filters: List<(Text, Text)> = [
 
 test "every route refuses each name that it doesn't take, in the query or in the body" {
   with_server(() => {
-    // A route that's added fails this test until it's listed.
-    served = served_routes().map(((method, pattern)) => "{method} {pattern}")
-    expect served.sorted() == (usual_requests.map(usual => usual.route) + ["GET /healthz"]).sorted()
-
-    usual = each(usual_requests)
+    endpoint = each(endpoints)
     jobs = submit_mail(3)
     _ = claim_job(["mail"])
     _ = park(jobs.id(2))
-    (method, pattern) = usual.route.cut(' ')
-    path = (pattern else panic("a route has a path"))
-      .replace(":id", jobs.id(if usual.route.ends_with("/revive") { 2 } else { 1 }))
-      .replace(":attempt", "1")
-      .replace(":name", "mail")
-
-    (caller, target, before) = (client(usual.caller), "{path}?{usual.query}", show_kind("mail"))
+    target = endpoint.target(jobs.id(if endpoint.pattern.ends_with("/revive") { 2 } else { 1 }))
+    (caller, method, before) = (client(endpoint.callers[0]), endpoint.method, show_kind("mail"))
     for (name, value) in filters {
-      if not usual.query_names.has(name) {
+      if not endpoint.query_names.has(name) {
         query = "{name.percent_encode()}={value}"
-        expect caller.call(method, target + query, usual.body).status() == 400
+        expect caller.call(method, target + query, endpoint.body).status() == 400
       }
 
-      if not usual.body_names.has(name) {
-        var body = json.parse(usual.body).tree()
+      if not endpoint.body_names.has(name) {
+        var body = json.parse(endpoint.body).tree()
         expect body.put(name, json.from_text(value))
         expect caller.call(method, target, body.json()).status() == 400
       }
     }
 
     expect show_kind("mail").body == before.body
-    expect caller.call(method, target, usual.body).status() is 200 | 201
+    expect caller.call(method, target, endpoint.body).status() is 200 | 201
   })
 }
 
