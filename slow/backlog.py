@@ -4,78 +4,37 @@ all holds up no claim for long, and that a restart excuses 20,000 leases.
 
 It takes a few minutes. Run it as `PROGRAM=tmp/main PORT=8099 slow/backlog.py`.
 """
-import http.client
-import json
 import os
 import random
-import subprocess
+import sys
 import tempfile
-import threading
 import time
 import uuid
 from concurrent.futures import ThreadPoolExecutor
+
+sys.path.insert(0, os.path.join(os.path.dirname(__file__), "..", "test"))
+from harness import call, report, settings, start
 
 BACKLOG = 300_000
 PRODUCERS = [f"shop{number}" for number in range(2_000)]
 LEASES = 20_000
 LEASE_SECONDS = 30
-SECRET = "-0123456789abcdef"
-SETTINGS = dict(
-    os.environ,
-    PRODUCER_TOKENS=",".join(f"{name}:{name}{SECRET}" for name in PRODUCERS),
-    WORKER_TOKENS="wes:wes" + SECRET,
-    OPERATOR_TOKENS="olga:olga" + SECRET,
-)
-
-this_thread = threading.local()
-
-
-def call(who, method, path, body=None):
-    if not hasattr(this_thread, "connection"):
-        port = int(os.environ["PORT"])
-        this_thread.connection = http.client.HTTPConnection("127.0.0.1", port, timeout=60)
-    headers = {"authorization": f"Bearer {who}{SECRET}", "content-type": "application/json"}
-    try:
-        sent = None if body is None else json.dumps(body)
-        this_thread.connection.request(method, path, sent, headers)
-        reply = this_thread.connection.getresponse()
-        text = reply.read()
-    except ConnectionError:
-        this_thread.connection.close()
-        raise
-    if path == "/claims" and reply.status == 204 and body["kinds"] == ["idle"]:
-        return None
-    assert reply.status in (200, 201), (method, path, reply.status, text[:200])
-    return json.loads(text)
-
-
-def start(data):
-    settings = {**SETTINGS, "DATA": data}
-    server = subprocess.Popen([os.environ["PROGRAM"]], env=settings, stderr=subprocess.DEVNULL)
-    for _ in range(600):
-        try:
-            call("olga", "GET", "/totals")
-            return server
-        except ConnectionError:
-            time.sleep(0.05)
-    server.kill()
-    raise AssertionError("the server didn't start")
 
 
 def submit(kind, producer=None, key=None):
     """Unless a key is given, the job has a new one of the longest size."""
     key = key or uuid.uuid4().hex.rjust(200, "k")
     job = {"kind": kind, "payload": 1, "max_attempts": 1, "unique_key": key}
-    return call(producer or random.choice(PRODUCERS), "POST", "/jobs", job)["id"]
+    return call(producer or random.choice(PRODUCERS), "POST", "/jobs", job, statuses=[200, 201])["id"]
 
 
-def claim(kind):
-    return call("wes", "POST", "/claims", {"kinds": [kind], "lease_seconds": LEASE_SECONDS})
+def claim(kind, status=200):
+    wanted = {"kinds": [kind], "lease_seconds": LEASE_SECONDS}
+    return call("wes", "POST", "/claims", wanted, statuses=[status])
 
 
 def fail(job):
-    path = f"/jobs/{job['id']}/attempts/{job['lease']['attempt']}"
-    call("wes", "PUT", path, {"outcome": "temporary_failure"})
+    report(job, {"outcome": "temporary_failure"})
 
 
 def check_trial(expected_id):
@@ -122,7 +81,7 @@ def check_batches():
         batches = pool.submit(run_batches)
         while not batches.done():
             began = time.monotonic()
-            claim("idle")
+            claim("idle", status=204)
             longest = max(longest, time.monotonic() - began)
             time.sleep(0.01)
         batches.result()
@@ -146,7 +105,8 @@ def check_submissions(waiting_ids):
 
 
 with tempfile.TemporaryDirectory() as data:
-    server = start(data)
+    environment = {**settings(PRODUCERS), "DATA": data}
+    server = start(environment, os.devnull)
     try:
         with ThreadPoolExecutor(24) as pool:
             ids = sorted(pool.map(submit, ["mail"] * BACKLOG))
@@ -157,7 +117,7 @@ with tempfile.TemporaryDirectory() as data:
         server.kill()
         server.wait()
         time.sleep(LEASE_SECONDS + 1)
-        server = start(data)
+        server = start(environment, os.devnull)
         check_trial(ids[-1])
         check_leases_excused()
         time.sleep(31)

@@ -2,11 +2,9 @@
 # Runs README.md's commands for clearing a bad batch, on batches of several sizes. Each has to be
 # parked whole and revived whole, and no other job may change.
 set -eu
-command -v curl > /dev/null || { echo "curl isn't installed" > "$SKIP_FILE"; exit 0; }
+source "$(dirname "$0")/harness.bash"
 
-# The commands are the lines that are indented by four spaces.
-sed -n "s/:8080/:$PORT/; s/^    //p" "$(dirname "$0")/../README.md" > commands
-eval "$(grep -e '^export ' -e '^as() ' commands)"
+eval "$(grep '^as() ' commands)"
 sed -n '/^field() /,$p' commands > batch
 sed '/\/claims/q' batch > submit_three
 sed -n '1,/\/claims/d; /\/hold/q; p' batch > before_hold
@@ -35,10 +33,7 @@ show_good_jobs() { for id in $(cat good); do as operator "/jobs/$id"; done; }
 
 # Takes the batch's size, and how many of its jobs are running.
 check() (
-  DATA=data-$1-$2 PRODUCER_TOKENS=$PRODUCER_TOKENS,blog:blog-token-change-me "$PROGRAM" >> log 2>&1 &
-  server=$!
-  trap 'kill $server; wait $server' EXIT
-  for _ in $(seq 600); do curl -sf "$URL/healthz" > /dev/null && break; sleep 0.05; done
+  DATA=data-$1-$2 PRODUCER_TOKENS=$PRODUCER_TOKENS,blog:blog-token-change-me start_server
   exec > replies
   : > good
 

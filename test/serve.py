@@ -1,54 +1,13 @@
 #!/usr/bin/env python3
 """Drives the built program: bad settings, the largest requests, and many callers at once."""
-import http.client
 import json
 import os
 import subprocess
-import time
 from concurrent.futures import ThreadPoolExecutor
 
+from harness import SECRET, call, report, settings, start
+
 MAX_BODY = 256 << 10
-SECRET = "-0123456789abcdef"
-SETTINGS = dict(
-    os.environ,
-    PRODUCER_TOKENS="shop:shop" + SECRET,
-    WORKER_TOKENS="wes:wes" + SECRET,
-    OPERATOR_TOKENS="olga:olga" + SECRET,
-)
-
-
-def call(who, method, path, body=None, status=200, key=None):
-    """Returns the reply's JSON, or none for a claim that found no job."""
-    headers = {"authorization": f"Bearer {who}{SECRET}", "content-type": "application/json"}
-    if key:
-        headers["idempotency-key"] = key
-    connection = http.client.HTTPConnection("127.0.0.1", int(os.environ["PORT"]), timeout=60)
-    try:
-        connection.request(method, path, None if body is None else json.dumps(body), headers)
-        reply = connection.getresponse()
-        text = reply.read()
-    finally:
-        connection.close()
-    if path == "/claims" and reply.status == 204:
-        return None
-    assert reply.status == status, (method, path, reply.status, text[:200])
-    return json.loads(text)
-
-
-def report(job, body):
-    return call("wes", "PUT", f"/jobs/{job['id']}/attempts/{job['lease']['attempt']}", body)
-
-
-def start():
-    server = subprocess.Popen([os.environ["PROGRAM"]], env=SETTINGS, stderr=open("log", "a"))
-    for _ in range(600):
-        try:
-            call("olga", "GET", "/totals")
-            return server
-        except ConnectionError:
-            time.sleep(0.05)
-    server.kill()
-    raise AssertionError("the server didn't start:\n" + open("log").read())
 
 
 def filled(body, field, size):
@@ -62,16 +21,16 @@ def check_settings():
         ("OPERATOR_TOKENS", "olga:wes" + SECRET),
         ("OPERATOR_TOKENS", "shop:other" + SECRET),
     ]:
-        settings = {**SETTINGS, name: value}
-        run = subprocess.run([os.environ["PROGRAM"]], env=settings, capture_output=True, timeout=30)
+        clashing = {**settings(), name: value}
+        run = subprocess.run([os.environ["PROGRAM"]], env=clashing, capture_output=True, timeout=30)
         assert run.returncode == 2 and name in run.stderr.decode(), run
 
 
 def check_largest_requests():
     kinds = [f"k{number:099}" for number in range(100)]
     largest = filled({"kind": kinds[-1], "unique_key": "k" * 200}, "payload", MAX_BODY)
-    call("shop", "POST", "/jobs", filled(largest, "payload", MAX_BODY + 1), status=413)
-    job_id = call("shop", "POST", "/jobs", largest, status=201)["id"]
+    call("shop", "POST", "/jobs", filled(largest, "payload", MAX_BODY + 1), statuses=[413])
+    job_id = call("shop", "POST", "/jobs", largest, statuses=[201])["id"]
     assert call("shop", "POST", "/jobs", largest)["id"] == job_id
     job = call("wes", "POST", "/claims", {"kinds": kinds}, key="largest")
     assert job["payload"] == largest["payload"]
@@ -83,12 +42,12 @@ def check_largest_requests():
 
 
 def check_largest_odd_requests():
-    job_id = call("shop", "POST", "/jobs", {"kind": "odd", "payload": 1}, status=201)["id"]
+    job_id = call("shop", "POST", "/jobs", {"kind": "odd", "payload": 1}, statuses=[201])["id"]
     job = call("wes", "POST", "/claims", {"kinds": ["odd"]})
     fields = {f"{number:05}": 1 for number in range(MAX_BODY // len('"00000": 1, '))}
     for path in ["/kinds/odd/hold", f"/jobs/{job_id}/park"]:
-        call("olga", "POST", path, fields, status=400)
-    call("olga", "GET", "/jobs?state=running" + "&x" * 4000, status=400)
+        call("olga", "POST", path, fields, statuses=[400])
+    call("olga", "GET", "/jobs?state=running" + "&x" * 4000, statuses=[400])
     halves = (MAX_BODY - 100) // len(r"\ud83d")
     report(job, {"outcome": "success", "message": "\ud83d" * halves})
     attempts = call("olga", "GET", f"/jobs/{job_id}/attempts")["items"]
@@ -97,19 +56,19 @@ def check_largest_odd_requests():
 
 def submit(number):
     job = {"kind": "mail", "payload": number, "priority": number % 101}
-    call("shop", "POST", "/jobs", job, status=201)
+    call("shop", "POST", "/jobs", job, statuses=[201])
 
 
 def work(_):
     payloads = []
-    while job := call("wes", "POST", "/claims", {"kinds": ["mail"]}):
+    while job := call("wes", "POST", "/claims", {"kinds": ["mail"]}, statuses=[200, 204]):
         report(job, {"outcome": "success"})
         payloads.append(job["payload"])
     return payloads
 
 
 check_settings()
-server = start()
+server = start(settings(), "log")
 try:
     check_largest_requests()
     check_largest_odd_requests()
@@ -117,7 +76,7 @@ try:
         list(pool.map(submit, range(2000)))
         server.kill()
         server.wait()
-        server = start()
+        server = start(settings(), "log")
         assert sorted(sum(pool.map(work, range(16)), [])) == list(range(2000))
     assert call("olga", "GET", "/totals") == {
         "submitted": 2002,
