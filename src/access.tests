@@ -30,6 +30,16 @@ test "each route refuses all but its own roles, whether or not the request is a 
   })
 }
 
+test "a job is shown only to its producer and to operators" {
+  with_server(() => {
+    id = submit("mail")
+    expect client("shop").get("/jobs/{id}").status() == 200
+    expect client("olga").get("/jobs/{id}").status() == 200
+    expect client("blog").get("/jobs/{id}").status() == 404
+    expect client("olga").get("/jobs/nothing").status() == 404
+  })
+}
+
 test "a producer can't tell that another has a job" {
   two_worlds.run(with_server, worlds => {
     _ = client("blog").post("/jobs", `{"kind":"mail","payload":"newsletter"}`)

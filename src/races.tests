@@ -125,3 +125,12 @@ test "a submission that meets a claim gets the job only while that's still waiti
     }
   })
 }
+
+test "when three workers want two jobs, each job goes to one of them" {
+  with_server(() => {
+    ids = [submit("mail"), submit("mail")]
+    replies = simulate(only: [], () => tasks.map_index(3, _ => claim_job(["mail"])))
+    expect replies.count(reply => reply.status() == 204) == 1
+    for id in ids { expect replies.count(reply => reply.contains(id)) == 1 }
+  })
+}

@@ -1,8 +1,30 @@
-// Scenes about a claim that's sent again with its Idempotency-Key.
+// Scenes about a request that's sent again with its Idempotency-Key.
 import server/scenarios { Reply, kill, move_clock, start, wait }
 import ./clients { claim_job, client, client_with_key, pause, report, show, submit, with_server }
 
 with scenarios
+
+const mail_job = `{"kind":"mail","payload":1}`
+
+test "a submission that's repeated with its key makes one job, even across a crash" {
+  with_server(() => {
+    shop = client_with_key("shop", "order-17")
+    first = shop.post("/jobs", mail_job)
+    expect first.status() == 201
+    kill()
+    start([])
+    expect shop.post("/jobs", mail_job).text_at("id") == first.text_at("id")
+  })
+}
+
+test "a submission's Idempotency-Key is remembered for a day" {
+  with_server(() => {
+    shop = client_with_key("shop", "order-17")
+    first = shop.post("/jobs", mail_job)
+    wait(24h - 1m, jumps: 10)
+    expect shop.post("/jobs", mail_job).body == first.body
+  })
+}
 
 fn claim_with_key() -> Reply {
   wes = client_with_key("wes", "claim-1")

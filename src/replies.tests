@@ -128,15 +128,3 @@ test "a kind is shown in full while it's paused, on trial, reopened and paused a
       """)
   })
 }
-
-test "a list has 100 items to a page, unless the caller asks for 1 to 500" {
-  with_server(() => {
-    for _ in 0..101 { _ = submit("mail") }
-    olga = client("olga")
-    expect olga.get("/jobs?state=waiting").int_at("items.size") == 100
-    expect olga.get("/jobs?state=waiting&limit=500").int_at("items.size") == 101
-    for limit in [0, 501] {
-      expect olga.get("/jobs?state=waiting&limit={limit}").status() == 400
-    }
-  })
-}

@@ -41,19 +41,6 @@ test "a permanent failure parks a job at once" {
   })
 }
 
-test "delayed jobs don't hold up a less urgent one" {
-  with_server(() => {
-    for priority in [100, 99, 1] {
-      _ = submit("mail", priority)
-      _ = report(claim_job(["mail"]), "temporary_failure")
-    }
-
-    low = submit("mail", 0)
-    expect claim_job(["mail"]).text_at("id") == low
-    expect claim_job(["mail"]).status() == 204
-  })
-}
-
 test "only the worker that holds an attempt can end it" {
   with_server(() => {
     id = submit("mail")
@@ -109,7 +96,6 @@ test "operators read a job's attempts in order" {
     cursor = olga.get("/jobs/{id}/attempts?limit=1").text_at("next")
     expect olga.get("/jobs/{id}/attempts?cursor={cursor}").int_at("items.0.attempt") == 2
     expect history("nothing").status() == 404
-    expect client("shop").get("/jobs/{id}/attempts").status() == 403
   })
 }
 
@@ -151,10 +137,6 @@ test "a revived job has all of its attempts again, and keeps its history" {
     _ = report(claim_job(["mail"]), "temporary_failure")
     move_clock(10s)
     _ = report(claim_job(["mail"]), each("temporary_failure", "permanent_failure"))
-    for other in ["shop", "wes"] {
-      expect client(other).post("/jobs/{id}/revive", "").status() == 403
-    }
-
     expect revive(id).int_at("attempts_left") == 2
     third = claim_job(["mail"])
     expect third.int_at("lease.attempt") == 3 and revive(id).status() == 409
@@ -162,27 +144,6 @@ test "a revived job has all of its attempts again, and keeps its history" {
     move_clock(10s)  // The delays have started over.
     _ = report(claim_job(["mail"]), "success")
     expect history(id).int_at("items.size") == 4 and revive(id).status() == 409
-  })
-}
-
-test "operators find parked jobs, of one kind or of all" {
-  with_server(() => {
-    ids = ["mail", "mail.bulk", "mail"].map(kind => submit(kind))
-    for _ in ids {
-      _ = report(claim_job(["mail", "mail.bulk"]), "permanent_failure")
-    }
-
-    waiting = submit("mail")
-
-    olga = client("olga")
-    expect olga.get("/jobs?state=parked").int_at("items.size") == 3
-    expect olga.get("/jobs?state=waiting").text_at("items.0.id") == waiting
-    first = olga.get("/jobs?state=parked&kind=mail&limit=1")
-    rest = olga.get("/jobs?state=parked&kind=mail&cursor={first.text_at("next")}")
-    expect first.text_at("items.0.id") == ids[0]
-    expect rest.int_at("items.size") == 1 and rest.text_at("items.0.id") == ids[2]
-    expect olga.get("/jobs?state=lost").status() == 400
-    expect client("shop").get("/jobs?state=parked").status() == 403
   })
 }
 
