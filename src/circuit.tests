@@ -18,7 +18,7 @@ test "it takes ten attempts to pause a kind" {
   expect not is_paused_by("FFFFFFFFF") and is_paused_by("FFFFFFFFFF")
 }
 
-test "half isn't most" {
+test "a kind isn't paused if just half of its attempts fail" {
   expect not is_paused_by("sssssFFFFF") and is_paused_by("ssssFFFFFF")
 }
 

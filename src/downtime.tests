@@ -47,7 +47,7 @@ test "leases that run out while the server is down cost nothing, and pause nothi
   })
 }
 
-test "they don't count toward a later pause" {
+test "leases that ran out in downtime don't count toward a later pause" {
   with_server(() => {
     _ = claim_twelve()
     be_down_for(3s)
@@ -59,7 +59,7 @@ test "they don't count toward a later pause" {
   })
 }
 
-test "nor do they wipe out the failures from before" {
+test "leases that ran out in downtime don't wipe out the failures from before" {
   with_server(() => {
     for _ in 0..9 {
       _ = submit("mail")
@@ -158,7 +158,7 @@ test "leases that run out while the disk refuses every write cost nothing, and p
   })
 }
 
-test "so do those that a frozen process or a clock set forward takes back late" {
+test "leases that a frozen process or a clock set forward takes back late cost nothing" {
   with_server(() => {
     claims = claim_twelve()
     if each(false, true) { main_host().pause(40s) } else { move_clock(40s) }

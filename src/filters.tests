@@ -110,7 +110,7 @@ test "a change to one job or kind takes only an empty body or an empty object" {
   })
 }
 
-test "a name is judged as it's decoded, with or without a value" {
+test "a query's name is judged as it's decoded, with or without a value" {
   with_server(() => {
     olga = client("olga")
     for kind in ["mail", "sms"] { _ = submit(kind) }

@@ -362,13 +362,13 @@ test "the queue agrees with the model, and keeps the store's rules" {
   expect state.kinds.all().values().any(kind => kind.circuit.pauses > 0)
 }
 
-test "it does so too while an operator steps in" {
+test "the queue agrees with the model while an operator steps in" {
   (_, model) = run_both(each(0..20), has_incidents: true)
   expect model.jobs.any(job => job.has_met_hold and not job.history.is_empty())
   expect model.jobs.any(job => job.history.any(attempt => attempt.outcome == :stopped))
 }
 
-test "it does so too when submissions have unique keys" {
+test "the queue agrees with the model when submissions have unique keys" {
   (_, model) = run_both(each(0..20), has_incidents: true, has_keys: true)
   expect model.jobs.count(job => job.unique_key == "a") > 4
 }

@@ -81,7 +81,7 @@ test "a repeated claim that found no job still finds none" {
   })
 }
 
-test "two workers who choose the same key get different jobs" {
+test "two workers who choose the same Idempotency-Key get different jobs" {
   with_server(() => {
     ids = [submit("mail"), submit("mail")]
     expect claim_with_key().text_at("id") == ids[0]

@@ -40,7 +40,7 @@ fn shown(pieces: [Piece]) -> Text {
   }
 }
 
-test "any string will do as a message, and only its lone halves are changed" {
+test "a report's message may be any string, and only halves of surrogate pairs are changed" {
   with_server(() => {
     first = each(Piece.all)
     for second in Piece.all {

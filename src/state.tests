@@ -466,7 +466,7 @@ test "a trial takes the next number, and nothing else takes one" {
     == if trials == 2 { "" } else { number_rule }
 }
 
-test "a pause doesn't go on from the numbers of the last" {
+test "a pause's trials don't go on from the numbers of the last pause" {
   trials = each(0, 3)
   expect broken_by(state_with(running_job, Circuit { trials: 3 }), state => {
     move_job(edit state, running_job, charged_job)
@@ -557,7 +557,7 @@ test "a lease that's taken back 30 seconds late counts against neither a job nor
   }
 }
 
-test "a lease that's taken back any less late isn't excused" {
+test "a lease that's taken back under 30 seconds late isn't excused" {
   lateness = each(0ms, 30s - 1ms)
   expect broken_by_expiry(-1ms, 2, false, lateness: lateness) == ""
   expect broken_by_expiry(-1ms, 3, false, lateness: lateness) == attempts_rule

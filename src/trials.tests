@@ -57,7 +57,7 @@ test "an odd trial with no untried job goes to the oldest, and still takes its n
   })
 }
 
-test "each pause begins with the newest job" {
+test "each pause's first trial goes to the newest job" {
   with_server(() => {
     mail = submit_mail(30)
     mail.fail_ten(1, "permanent_failure")
@@ -67,7 +67,7 @@ test "each pause begins with the newest job" {
   })
 }
 
-test "a revived job has been attempted" {
+test "a job that ran before it was revived doesn't get a trial as an untried one" {
   with_server(() => {
     pause("mail")
     mail = submit_mail(3)

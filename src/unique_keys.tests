@@ -25,7 +25,7 @@ fn id_of_match(reply: Reply) -> Text {
   reply.text_at("id")
 }
 
-test "a key is a string of 1 to 200 bytes, or null for none" {
+test "a unique key is a string of 1 to 200 bytes, or null for none" {
   with_server(() => {
     for key in ["", "k".repeat(201), "é".repeat(101)] { expect submit_keyed(key).status() == 400 }
     for key in [`7`, `true`, `["a"]`, `{}`, `"\ud800"`] {
@@ -44,7 +44,7 @@ test "a key is a string of 1 to 200 bytes, or null for none" {
   })
 }
 
-test "a job has its key wherever it's shown, even after a restart" {
+test "a job has its unique key wherever it's shown, even after a restart" {
   with_server(() => {
     id = submit_keyed().text_at("id")
     kill()
@@ -96,7 +96,7 @@ test "a job of another kind, with another key or with none is no match" {
   })
 }
 
-test "keys are compared byte for byte, once their JSON has been read" {
+test "unique keys are compared byte for byte, once their JSON has been read" {
   with_server(() => {
     keys = [`"ab"`, `"a "`, `"a\u0000"`, `"a\u0000b"`, `"a"`, `" "`, `"\u00e9"`, `"e\u0301"`]
     ids = keys.map(key => id_of_new(submit_with_json_key(key)))
@@ -112,7 +112,7 @@ test "each producer's submission matches only its own job" {
   })
 }
 
-test "a running job is no match, but it's the earliest again once it waits for a retry" {
+test "a running job is no match for a unique key, but it's the earliest again once it waits for a retry" {
   with_server(() => {
     first = id_of_new(submit_keyed())
     claimed = claim_job(["mail"])
@@ -127,7 +127,7 @@ test "a running job is no match, but it's the earliest again once it waits for a
   })
 }
 
-test "a done or parked job is no match, but a revived one is" {
+test "a done or parked job is no match for a unique key, but a revived one is" {
   with_server(() => {
     _ = id_of_new(submit_keyed())
     _ = report(claim_job(["mail"]), "success")
@@ -152,7 +152,7 @@ test "a trial's job is a match again once its lease has been taken back" {
   })
 }
 
-test "fifty submissions at once to a held kind make one job" {
+test "fifty submissions at once with one unique key make one job, in a held kind" {
   with_server(() => {
     plain = submit("mail")
     _ = hold("mail")
