@@ -120,3 +120,34 @@ test "a query's name is judged as it's decoded, with or without a value" {
     }
   })
 }
+
+test "a wrong role is refused before a bad request, and that before an unknown job or kind" {
+  with_server(() => {
+    (olga, wes) = (client("olga"), client("wes"))
+    expect park("nothing").status() == 404
+    expect olga.post("/jobs/nothing/park?x=1", "").status() == 400
+    expect olga.post("/jobs/nothing/park", `{"x":1}`).status() == 400
+
+    expect olga.post("/kinds/nope/park", "\{}").status() == 404
+    expect olga.post("/kinds/nope/park", `{"parked_for":"operator"}`).status() == 400
+    expect wes.post("/kinds/nope/park", `{"parked_for":"operator"}`).status() == 403
+
+    expect wes.put("/jobs/nothing/attempts/1", `{"outcome":"success"}`).status() == 404
+    expect wes.put("/jobs/nothing/attempts/1", `{"outcome":"success","message":1}`).status() == 400
+  })
+}
+
+test "a HEAD takes the same callers and the same query as its GET" {
+  with_server(() => {
+    for (name, target, status) in [
+      ("olga", "/totals", 200),
+      ("olga", "/kinds?limit=1", 200),
+      ("olga", "/jobs?state=waiting&kind=mail&limit=1", 200),
+      ("olga", "/totals?limit=1", 400),
+      ("olga", "/jobs?state=waiting&producer=shop", 400),
+      ("wes", "/totals", 403),
+    ] {
+      expect client(name).call("HEAD", target, "").status() == status
+    }
+  })
+}

@@ -1,6 +1,6 @@
 // Scenes about the lists and counts that an operator reads.
-import server/scenarios
-import ./clients { claim_job, client, report, show_kind, submit, totals, with_server }
+import server/scenarios { Reply }
+import ./clients { claim_job, client, park, report, show_kind, submit, totals, with_server }
 
 with scenarios
 
@@ -47,5 +47,25 @@ test "a list has 100 items to a page, unless the caller asks for 1 to 500" {
     for limit in [0, 501] {
       expect olga.get("/jobs?state=waiting&limit={limit}").status() == 400
     }
+  })
+}
+
+fn ids_in(page: Reply) -> List<Text> {
+  List.filled_by(Size(page.int_at("items.size")), at => page.text_at("items.{at}.id"))
+}
+
+test "jobs are listed by kind and then by age, and a cursor outlasts the job that it points at" {
+  with_server(() => {
+    ids = ["sms", "mail", "sms", "mail"].map(kind => submit(kind))
+    olga = client("olga")
+    expect ids_in(olga.get("/jobs?state=waiting")) == [ids[1], ids[3], ids[0], ids[2]]
+    first = olga.get("/jobs?state=waiting&limit=2")
+    expect ids_in(first) == [ids[1], ids[3]]
+
+    _ = park(ids[3])
+    rest = olga.get("/jobs?state=waiting&limit=2&cursor={first.text_at("next")}")
+    expect ids_in(rest) == [ids[0], ids[2]] and not rest.body.contains(`"next"`)
+    unknown = olga.get("/jobs?state=waiting&kind=nope")
+    expect unknown.status() == 200 and ids_in(unknown).is_empty()
   })
 }

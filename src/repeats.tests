@@ -1,6 +1,9 @@
 // Scenes about a request that's sent again with its Idempotency-Key.
 import server/scenarios { Reply, kill, move_clock, start, wait }
-import ./clients { claim_job, client, client_with_key, pause, report, show, submit, with_server }
+import ./clients {
+  claim_job, client, client_with_key, hold, pause, release, report, show, show_kind, submit,
+  submit_mail, with_server,
+}
 
 with scenarios
 
@@ -26,9 +29,36 @@ test "a submission's Idempotency-Key is remembered for a day" {
   })
 }
 
-fn claim_with_key() -> Reply {
-  wes = client_with_key("wes", "claim-1")
-  wes.post("/claims", `{"kinds":["mail"],"lease_seconds":20}`)
+test "a submission's Idempotency-Key is for one body from one producer, and excuses no bad query" {
+  with_server(() => {
+    shop = client_with_key("shop", "order-17")
+    expect shop.post("/jobs?priority=90", mail_job).status() == 400
+    first = shop.post("/jobs", mail_job)
+    expect first.status() == 201
+    expect shop.post("/jobs?priority=90", mail_job).status() == 400
+
+    reused = shop.post("/jobs", `{"kind":"mail","payload":2}`)
+    expect reused.status() == 409 and reused.text_at("error") == "key_reused"
+    blogs = client_with_key("blog", "order-17").post("/jobs", mail_job)
+    expect blogs.status() == 201 and blogs.text_at("id") != first.text_at("id")
+    expect blogs.text_at("producer") == "blog"
+  })
+}
+
+test "a hold that's repeated after a release gets its first reply, and holds nothing" {
+  with_server(() => {
+    id = submit("mail")
+    olga = client_with_key("olga", "hold-1")
+    first = olga.post("/kinds/mail/hold", "")
+    _ = release("mail")
+    again = olga.post("/kinds/mail/hold", "")
+    expect again.body == first.body and again.json_at("held") == "true"
+    expect show_kind("mail").json_at("held") == "false" and claim_job(["mail"]).text_at("id") == id
+  })
+}
+
+fn claim_with_key(key: Str = "claim-1", worker: Str = "wes") -> Reply {
+  client_with_key(worker, key).post("/claims", `{"kinds":["mail"],"lease_seconds":20}`)
 }
 
 fn is_refused(reply: Reply) -> Bool {
@@ -81,12 +111,25 @@ test "a repeated claim that found no job still finds none" {
   })
 }
 
+test "a repeated claim gets its first reply, though its kind has since been held or released" {
+  with_server(() => {
+    mail = submit_mail(2)
+    first = claim_with_key("claim-1")
+    _ = hold("mail")
+    expect first.text_at("id") == mail.id(1) and claim_with_key("claim-1").body == first.body
+    expect claim_with_key("claim-2").status() == 204
+
+    _ = release("mail")
+    expect claim_with_key("claim-2").status() == 204
+    expect claim_with_key("claim-3").text_at("id") == mail.id(2)
+  })
+}
+
 test "two workers who choose the same Idempotency-Key get different jobs" {
   with_server(() => {
     ids = [submit("mail"), submit("mail")]
     expect claim_with_key().text_at("id") == ids[0]
-    wanda = client_with_key("wanda", "claim-1")
-    expect wanda.post("/claims", `{"kinds":["mail"],"lease_seconds":20}`).text_at("id") == ids[1]
+    expect claim_with_key(worker: "wanda").text_at("id") == ids[1]
   })
 }
 

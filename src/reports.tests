@@ -1,7 +1,7 @@
 // Scenes about what a report may carry.
 import server/scenarios
 import ./clients {
-  claim_job, client, client_with_key, history, park, report_from, report_path, show, submit,
+  claim_job, client, client_with_key, history, park, report, report_from, report_path, show, submit,
   with_server,
 }
 
@@ -87,5 +87,18 @@ test "a report ignores its Idempotency-Key" {
     expect again.status() == 200 and again.text_at("state") == "parked"
     expect report_from(wes, claims[1], "success").status() == 200
     expect show(ids[1]).text_at("state") == "done"
+  })
+}
+
+test "a report that's sent again with another message leaves the first in the history" {
+  with_server(() => {
+    id = submit("mail")
+    claimed = claim_job(["mail"])
+    for message in ["first", "second"] {
+      expect report(claimed, "temporary_failure", message: message).status() == 200
+    }
+
+    expect history(id).int_at("items.size") == 1
+    expect history(id).text_at("items.0.message") == "first"
   })
 }
