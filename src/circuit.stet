@@ -42,9 +42,8 @@ pub fn Circuit.begin_attempt(edit self, job_id: Str, now: Moment) -> Permit {
   permit
 }
 
-// Returns whether an attempt that ends now overlapped a pause. Its failure is then put down to the
-// outage, and not to the job.
-pub fn Circuit.excuses(self, permit: Permit) -> Bool {
+// Returns whether the kind has been paused at any time since it gave this permit.
+pub fn Circuit.was_paused_during(self, permit: Permit) -> Bool {
   @mode is not :active(_) or permit != :ordinary(@pauses)
 }
 
@@ -83,8 +82,8 @@ pub fn Circuit.end_attempt(edit self, permit: Permit, has_failed: Bool, now: Mom
   }
 
   // One that began before a pause says nothing about whether the kind has recovered since.
-  if @excuses(permit) { return }
-  :active(earlier) = @mode else panic("every attempt is excused during a pause")
+  if @was_paused_during(permit) { return }
+  :active(earlier) = @mode else panic("every attempt that ends in a pause has overlapped it")
   recent = with_sample(earlier, Sample { ended_at: now, has_failed })
   if has_failed and mostly_failed(recent) {
     @mode = :paused(now + time_between_trials)

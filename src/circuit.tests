@@ -67,11 +67,11 @@ test "every trial takes a number, and each pause starts them over" {
 test "an attempt from before a pause is ignored, both during the pause and after it" {
   var circuit = Circuit {}
   early = circuit.begin_attempt("a", start)
-  expect not circuit.excuses(early)
+  expect not circuit.was_paused_during(early)
   run(edit circuit, "FFFFFFFFFF")
   run(edit circuit, each("", "s"), start + 30s)
 
   before = copy circuit
   circuit.end_attempt(early, each(false, true), start + 30s)
-  expect circuit.excuses(early) and circuit == before
+  expect circuit.was_paused_during(early) and circuit == before
 }

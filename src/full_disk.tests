@@ -22,7 +22,7 @@ test "a report that a full disk refuses changes nothing, and is taken once there
   })
 }
 
-// Leaves no room but the store's reserve. The journal has some that it set aside earlier, so this
+// Leaves no room but the store's reserve. The journal has some that it took earlier, so this
 // submits jobs until that's gone too.
 fn fill_disk() {
   main_host().edit_disk(disk => { disk.free_bytes = 0 })

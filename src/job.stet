@@ -23,14 +23,14 @@ pub type UniqueKey = Text where 1 <= it.size <= 200, "must be 1 to 200 bytes"
 // The four ways in which a job is counted.
 pub type Stage = waiting | running | done | parked
 
-// A worker's hold on a job, for one attempt.
+// A worker's right to run a job, for one attempt.
 pub data Lease {
   worker: Text,
   started_at: Moment,
   ends_at: Moment,
   permit: Permit,
   server_started_at: Moment? = none,  // when the server that granted it had started
-  holds: Int = 0,                     // how many times its kind had been held by then
+  holds: Int = 0,                     // how many times an operator had held its kind by then
 }
 
 // Returns whether the lease's time was already up when the server last started. One that was
@@ -41,9 +41,11 @@ pub fn Lease.ran_out_in_downtime(self, server_started_at: Moment?) -> Bool {
   @ends_at <= started_at and @server_started_at != started_at
 }
 
-// Returns whether the server should have taken the lease back long ago. Whatever stopped it, such
-// as a failing disk, may also have kept the worker's report from being taken.
-pub fn Lease.is_overdue(self, now: Moment) -> Bool { now - @ends_at >= 30s }
+// The server takes a lease back as soon as it has run out. If it's this late, then whatever stopped
+// it, such as a failing disk, may also have kept the worker's report from being taken.
+const excusable_lateness = 30s
+
+pub fn Lease.ran_out_long_ago(self, now: Moment) -> Bool { now - @ends_at >= excusable_lateness }
 
 pub type Outcome = success | temporary_failure | permanent_failure | lease_expired | stopped
 pub type ParkedFor = too_many_failures | permanent_failure | operator

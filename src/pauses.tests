@@ -7,7 +7,7 @@ import ./clients {
 
 with scenarios
 
-test "a paused kind holds its jobs until a trial succeeds, and other kinds go on" {
+test "a paused kind keeps its jobs waiting until a trial succeeds, and other kinds go on" {
   with_server(() => {
     pause("mail")
     ids = [submit("mail"), submit("mail"), submit("mail"), submit("video")]

@@ -121,22 +121,22 @@ pub data Report { worker: Text, attempt: Int, outcome: Outcome, message: Text? =
 
 // A worker may send the same outcome again, as when the reply was lost, and that changes nothing.
 pub fn report(edit state: State, id: Str, sent: Report, now: Moment) -> Job {
-  spec is_from_holder = (old state).jobs.row(id) is some(was)
+  spec is_on_live_lease = (old state).jobs.row(id) is some(was)
     and was.attempts == sent.attempt
-    and was.status is :running(held)
-    and held.worker == sent.worker
-    and now < held.ends_at
+    and was.status is :running(granted)
+    and granted.worker == sent.worker
+    and now < granted.ends_at
 
   // A report that comes in time is taken, and what's recorded is what the worker said.
-  claim if is_from_holder { succeeds }
+  claim if is_on_live_lease { succeeds }
   claim if succeeds {
     state.history.row((id, sent.attempt)) is some(recorded)
       and recorded.outcome == sent.outcome
       and recorded.lease.worker == sent.worker
-      and (recorded.message == sent.message or not is_from_holder)
+      and (recorded.message == sent.message or not is_on_live_lease)
   }
 
-  claim if not is_from_holder { identical(state, old state) }
+  claim if not is_on_live_lease { identical(state, old state) }
 
   job = error.found(state.jobs.get(id))
   if job.status is :running(lease) and sent.attempt == job.attempts {
@@ -176,15 +176,18 @@ fn end_attempt(edit state: State, id: Str, outcome: Outcome, message: Text?, now
   :running(lease) = was.status else panic("only a running job's attempt is ended")
   var kind = kind_of(state, was)
   if was.is_trial() and kind.circuit.mode != :on_trial(id) { panic("a kind names its trial job") }
-  is_disrupted = outcome == :stopped
-    or lease.ran_out_in_downtime(state.server_started_at)
-    or lease.is_overdue(now)
+
+  // An attempt is excused if something other than its job may be to blame. It then costs the job
+  // nothing, and isn't one of the kind's recent attempts.
+  is_excused = outcome == :stopped
+    or kind.circuit.was_paused_during(lease.permit)
     or kind.was_held_during(lease)
-  is_excused = is_disrupted or kind.circuit.excuses(lease.permit)
+    or lease.ran_out_in_downtime(state.server_started_at)
+    or lease.ran_out_long_ago(now)
   job = was.after_attempt(outcome, is_excused, now)
 
-  // Such an attempt says nothing about the kind, but a trial has to end before the next can go out.
-  if not is_disrupted or was.is_trial() {
+  // Every trial is excused, but its outcome still decides whether the pause goes on.
+  if not is_excused or was.is_trial() {
     kind.circuit.end_attempt(lease.permit, has_failed: outcome != :success, now: now)
   }
 
@@ -202,7 +205,7 @@ fn end_attempt(edit state: State, id: Str, outcome: Outcome, message: Text?, now
   job
 }
 
-// Sets a job aside for an operator. If it's running, its attempt ends at once.
+// Parks a job for `operator`. If it's running, its attempt ends at once.
 pub fn park(edit state: State, id: Str, now: Moment) -> Job {
   claim succeeds == ((old state).jobs.row(id)?.status is some(:waiting(_) | :running(_)))
   claim if succeeds {

@@ -82,7 +82,7 @@ test "a repeated claim gets the same lease while that lasts, and no job afterwar
   })
 }
 
-test "a repeated claim doesn't hand out a trial that another worker now holds" {
+test "a repeated claim doesn't hand out a trial that another worker now has" {
   with_server(() => {
     pause("mail")
     id = submit("mail")

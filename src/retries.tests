@@ -41,7 +41,7 @@ test "a permanent failure parks a job at once" {
   })
 }
 
-test "only the worker that holds an attempt can end it" {
+test "only an attempt's own worker can end it" {
   with_server(() => {
     id = submit("mail")
     first = claim_job(["mail"])

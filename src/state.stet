@@ -208,7 +208,8 @@ pub State is saved_state.Stored {
     lateness_free = jobs.all_changes(before.jobs, (_, old_job, new_job) => {
       was = old_job else return true
       job = new_job else return true
-      not is_long_overdue(was, tx.now) or counts_against_neither(before, after, was, job)
+      not is_30_seconds_past_its_lease(was, tx.now)
+        or counts_against_neither(before, after, was, job)
     })
 
     kept_lateness_free = tx.keeps_rule(
@@ -258,7 +259,7 @@ pub State is saved_state.Stored {
     parking_free = jobs.all_changes(before.jobs, (_, old_job, new_job) => {
       was = old_job else return true
       job = new_job else return true
-      not is_set_aside(was, job)
+      not gets_parked_for_operator(was, job)
         or (counts_against_neither(before, after, was, job)
           and after.is_paused(was.kind) == before.is_paused(was.kind))
     })
@@ -273,10 +274,10 @@ pub State is saved_state.Stored {
     parked_by_operator = jobs.all_changes(before.jobs, (_, old_job, new_job) => {
       was = old_job else return true
       job = new_job else return true
-      not is_set_aside(was, job) or tx.role == Int(Role.operator)
+      not gets_parked_for_operator(was, job) or tx.role == Int(Role.operator)
     })
 
-    tx.guard_rule("only an operator sets a job aside", parked_by_operator)
+    tx.guard_rule("only an operator parks a job for `operator`", parked_by_operator)
 
     reopened_by_trial = kinds.all_changes(before.kinds, (name, old_kind, _) => {
       if not before.is_paused(name) or after.is_paused(name) { return true }
@@ -408,7 +409,7 @@ pub State is saved_state.Stored {
     // By the two rules on the history, a lease can't end without a new row there.
     leases_honored = history.all_changes(before.history, (_, _, new_attempt) => {
       attempt = new_attempt else return true
-      if attempt.outcome == :stopped { return true }  // Its job is set aside, so by an operator.
+      if attempt.outcome == :stopped { return true }  // Its job is parked for `operator`.
       if attempt.outcome == :lease_expired { return tx.now >= attempt.lease.ends_at }
       tx.now < attempt.lease.ends_at and tx.user_id == attempt.lease.worker
     })
@@ -507,7 +508,7 @@ fn State.has_lapsed_while_down(self, job: Job) -> Bool {
   lease.server_started_at != started_at and lease.ends_at <= started_at
 }
 
-fn is_long_overdue(job: Job, now: Moment) -> Bool {
+fn is_30_seconds_past_its_lease(job: Job, now: Moment) -> Bool {
   job.status is :running(lease) and lease.ends_at + 30s <= now
 }
 
@@ -515,11 +516,11 @@ fn is_excused(before: State, after: State, running_job: Job, job: Job, now: Mome
   not before.has_run_outside_pauses(running_job)
     or not before.has_run_outside_holds(running_job)
     or after.has_lapsed_while_down(running_job)
-    or is_long_overdue(running_job, now)
-    or is_set_aside(running_job, job)
+    or is_30_seconds_past_its_lease(running_job, now)
+    or gets_parked_for_operator(running_job, job)
 }
 
-fn is_set_aside(was: Job, job: Job) -> Bool {
+fn gets_parked_for_operator(was: Job, job: Job) -> Bool {
   was.status != :parked(:operator) and job.status == :parked(:operator)
 }
 

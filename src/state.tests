@@ -502,21 +502,21 @@ fn broken_by_expiry(
   attempts_left: Int,
   is_excused: Bool,
   circuit: Circuit = Circuit {},
-  held: Lease = lease,
+  granted: Lease = lease,
   lateness: Duration = 1s,
 ) -> Text {
-  was = Job { ..running_job, status: :running(held) }
-  now = held.ends_at + lateness
+  was = Job { ..running_job, status: :running(granted) }
+  now = granted.ends_at + lateness
   expired = Attempt {
     ..ended_attempt,
-    lease: held,
+    lease: granted,
     outcome: :lease_expired,
     ended_at: now,
     is_excused,
   }
 
   broken_by(state_with(was), "", now, state => {
-    state.server_started_at = held.ends_at + started_after
+    state.server_started_at = granted.ends_at + started_after
     move_job(edit state, was, Job { ..was, status: :waiting(now + 40s), attempts_left })
     state.history.insert(("a", 1), expired)
     _ = state.kinds.update("mail", kind => { kind.circuit = circuit })
@@ -536,11 +536,11 @@ test "downtime counts against neither a job nor its kind" {
 }
 
 test "a lease that had time when the server started, or was granted since, isn't excused" {
-  (started_after, held) =
+  (started_after, granted) =
     each((-1ms, lease), (0ms, Lease { ..lease, server_started_at: lease.ends_at }))
-  expect broken_by_expiry(started_after, 2, false, held: held) == ""
-  expect broken_by_expiry(started_after, 3, false, held: held) == attempts_rule
-  expect broken_by_expiry(started_after, 2, true, held: held) == history_rule
+  expect broken_by_expiry(started_after, 2, false, granted: granted) == ""
+  expect broken_by_expiry(started_after, 3, false, granted: granted) == attempts_rule
+  expect broken_by_expiry(started_after, 2, true, granted: granted) == history_rule
 }
 
 test "a lease that's taken back 30 seconds late counts against neither a job nor its kind" {
@@ -665,9 +665,9 @@ test "a stopped trial doesn't reopen its kind" {
   }) == if mode is :paused(_) { "" } else { parking_rule }
 }
 
-test "only an operator sets a job aside, and only one that's waiting or running" {
+test "only an operator parks a job for `operator`, and only one that's waiting or running" {
   expect broken_by_parking(each(waiting_job, running_job), caller: "wes")
-    == "only an operator sets a job aside"
+    == "only an operator parks a job for `operator`"
   expect broken_by_parking(done_job) == step_rule
   expect broken_by_parking(Job { ..running_job, status: :parked(:permanent_failure) }) == step_rule
   expect broken_by_step(waiting_job, Job { ..waiting_job, status: :parked(:permanent_failure) })
