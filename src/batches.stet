@@ -25,7 +25,7 @@ pub Filter is Json { null_is_none = false }
 fn Filter.allows(self, traits: Traits) -> Bool {
   if @producer is some(producer) and traits.producer != producer { return false }
   if @min_attempts is some(fewest) and traits.attempts < fewest { return false }
-  if @parked_for is some(reason) and traits.parked_for != reason.name { return false }
+  if @parked_for is some(reason) and not traits.is_parked_for(reason) { return false }
   true
 }
 
@@ -119,6 +119,18 @@ spec fn moves_only_counts(
     and kind.counts.parked - was.counts.parked == if action == :park { changed } else { -changed }
 }
 
+// A job as the index `by_traits` lists it.
+data Entry { traits: Traits, submitted_at: Moment, id: Text }
+
+fn entry_of(take key: TraitsKey) -> Entry {
+  (_kind, _stage, traits, submitted_at, id) = take key
+  Entry { traits, submitted_at, id }
+}
+
+fn is_earlier(entry: Entry, other: Entry) -> Bool {
+  (entry.submitted_at, entry.id[..]) < (other.submitted_at, other.id[..])
+}
+
 // Claims wait while this runs, so it can't pass over each job that doesn't match. Jobs with the
 // same traits form a line in the index, in the order of their submission. This merges the lines
 // that match, which takes a lookup or two for each line, and one for each job that's returned.
@@ -129,42 +141,39 @@ fn earliest_matches(
   filter: Filter,
   limit: Int,
 ) -> List<Text> {
-  firsts = first_of_each_line(state, kind, stage).filter_map(key => {
-    (_, _, traits, submitted_at, _) = key
-    if not filter.allows(traits) { return none }
-    if filter.covers(submitted_at) { some(key) } else { next_in_line(state, key, filter) }
+  firsts = first_of_each_line(state, kind, stage).filter_map(first => {
+    if not filter.allows(first.traits) { return none }
+    if filter.covers(first.submitted_at) { return some(first) }
+    next_in_line(state, kind, stage, first, filter)
   })
 
   var heads = Heap.of(firsts, is_earlier), ids = List<Text>()
   while ids.size < limit {
     head = heads.pop(is_earlier) else break
-    ids.push(head.4)
-    if next_in_line(state, head, filter) is some(next) { heads.push(next, is_earlier) }
+    ids.push(head.id)
+    if next_in_line(state, kind, stage, head, filter) is some(next) { heads.push(next, is_earlier) }
   }
 
   ids
 }
 
-fn is_earlier(key: TraitsKey, other: TraitsKey) -> Bool {
-  (key.3, key.4[..]) < (other.3, other.4[..])
-}
-
-fn first_of_each_line(state: State, kind: Str, stage: Stage) -> List<TraitsKey> {
-  var found = List<TraitsKey>()
+fn first_of_each_line(state: State, kind: Str, stage: Stage) -> List<Entry> {
+  var found = List<Entry>()
   loop {
     var rest = state.jobs.all_by(it => it.by_traits).under((kind, stage.name))
-    if found.last() is some((_, _, traits, _, _)) { rest = rest.after((kind, stage.name, traits)) }
-    keys = rest.limit(1).map(row => row.walk_key())
-    found.push(keys.first() else return found)
+    if found.last() is some(last) { rest = rest.after((kind, stage.name, last.traits)) }
+    entries = rest.limit(1).map(row => entry_of(row.walk_key()))
+    found.push(entries.first() else return found)
   }
 }
 
 // Returns the first job behind this one in its line that was submitted within the filter's times.
-fn next_in_line(state: State, key: TraitsKey, filter: Filter) -> TraitsKey? {
-  (kind, stage, traits, _, _) = key
-  var rest = state.jobs.all_by(it => it.by_traits).under((kind, stage, traits)).after(key)
-  if filter.submitted_from is some(time) { rest = rest.from((kind, stage, traits, time)) }
-  if filter.submitted_before is some(time) { rest = rest.before((kind, stage, traits, time)) }
-  keys = rest.limit(1).map(row => row.walk_key())
-  keys.first()
+fn next_in_line(state: State, kind: Str, stage: Stage, entry: Entry, filter: Filter) -> Entry? {
+  Entry { traits, submitted_at, id } = entry
+  line = state.jobs.all_by(it => it.by_traits).under((kind, stage.name, traits))
+  var rest = line.after((kind, stage.name, traits, submitted_at, id))
+  if filter.submitted_from is some(time) { rest = rest.from((kind, stage.name, traits, time)) }
+  if filter.submitted_before is some(time) { rest = rest.before((kind, stage.name, traits, time)) }
+  entries = rest.limit(1).map(row => entry_of(row.walk_key()))
+  entries.first()
 }

@@ -82,9 +82,11 @@ pub fn Job.stage(self) -> Stage {
   }
 }
 
-// What an operator can pick jobs by, besides when they were submitted. `parked_for` is the reason's
-// name, or "" if the job isn't parked.
+// What an operator can pick jobs by, besides when they were submitted. It's a part of an index's
+// key, which can't have a case or an optional. So ask `is_parked_for`, and don't read that field.
 pub data Traits is Ordered { producer: Text, attempts: Int, parked_for: Text }
+
+pub fn Traits.is_parked_for(self, reason: ParkedFor) -> Bool { @parked_for == reason.name }
 
 pub fn Job.traits(self) -> Traits {
   parked_for = if @status is :parked(reason) { reason.name } else { "" }
