@@ -3,7 +3,7 @@ import ./job { Job, KindName, top_priority }
 import ./state { State }
 
 // The job that one kind has to offer. Of several offers, the one with the lowest `place` is taken.
-// That ends with the id of a job of the kind, which settles ties.
+// A place is a negated priority, a time of joining the line, and a job's id to settle ties.
 data Offer { id: Text, place: (Int, Moment, Text) }
 
 // Returns the id of the ready job with the highest priority in any of these kinds. Of equals, it's
@@ -18,26 +18,35 @@ pub fn next_job(state: State, kinds: [KindName], now: Moment) -> Text? {
 fn offer_of(state: State, kind_name: Str, now: Moment) -> Offer? {
   kind = try state.kinds.get(kind_name)
   if kind.is_held or kind.circuit.permit(now) is none { return none }
-  (urgent_id, urgent) = try most_urgent(state, kind_name, now)
-  :paused(trial_at) = kind.circuit.mode
-    else return Offer { id: urgent_id, place: (-urgent.priority, ready_at(urgent), urgent_id) }
+  :paused(due_at) = kind.circuit.mode else return ordinary_offer(state, kind_name, now)
+  trial_offer(state, kind_name, kind.circuit.trials + 1, due_at, now)
+}
+
+fn ordinary_offer(state: State, kind_name: Str, now: Moment) -> Offer? {
+  (id, job) = try most_urgent(state, kind_name, now)
+  Offer { id, place: (-job.priority, ready_at(job), id) }
+}
+
+fn trial_offer(state: State, kind_name: Str, number: Int, due_at: Moment, now: Moment) -> Offer? {
+  (_, urgent) = try most_urgent(state, kind_name, now)
+  (oldest_id, oldest) = ready_longest(state, kind_name) else panic("the most urgent job is in line")
 
   // A failed trial costs its job nothing. So if trials went by priority, one hopeless job could be
   // every trial, and the kind would never reopen. By age, each job gets a turn. But by age
   // alone, a good job would wait behind a whole backlog of hopeless ones, so odd trials try the
   // newest.
-  oldest_rows = state.jobs.all_by(it => it.by_age).under(kind_name).limit(1).to_list()
-  (oldest_id, oldest) = oldest_rows.first() else panic("the most urgent job is in line")
-  number = kind.circuit.trials + 1
-  id = if number % 2 == 1 {
-    newest_untried(state, kind_name, now) else oldest_id
-  } else {
-    oldest_id
-  }
+  newest_id = if number % 2 == 1 { newest_untried(state, kind_name, now) } else { none }
 
   // The trial is as urgent as the jobs that wait on it. It joins the line when it falls due, so
   // that slow trials can't keep a worker from its other kinds.
-  Offer { id, place: (-urgent.priority, max(trial_at, ready_at(oldest)), oldest_id) }
+  place = (-urgent.priority, max(due_at, ready_at(oldest)), oldest_id)
+  Offer { id: newest_id else oldest_id, place }
+}
+
+// If no waiting job is ready, this returns the first that will be.
+fn ready_longest(state: State, kind_name: Str) -> (Text, Job)? {
+  rows = state.jobs.all_by(it => it.by_age).under(kind_name).limit(1).to_list()
+  rows.first()
 }
 
 // An untried job is ready from when it was submitted or revived, so this only passes any over if
@@ -45,7 +54,11 @@ fn offer_of(state: State, kind_name: Str, now: Moment) -> Offer? {
 // their arrival.
 fn newest_untried(state: State, kind_name: Str, now: Moment) -> Text? {
   ready = state.jobs.all_by(it => it.untried).under(kind_name).through((kind_name, now))
-  var newest = ready.reversed().limit(1).map(row => (row.walk_key().1, row.key()))
+  var newest = ready.reversed().limit(1).map(row => {
+    (_, submitted_at) = row.walk_key()
+    (submitted_at, row.key())
+  })
+
   for row in state.jobs.all_by(it => it.revived_untried).under(kind_name).reversed() {
     (_, submitted_at, id, revived_at) = row.walk_key()
     if revived_at > now { continue }
