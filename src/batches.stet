@@ -74,6 +74,7 @@ pub fn apply(edit state: State, action: Action, kind: Str, filter: Filter, now: 
   Batch { changed: ids.size, more: found.size > most_jobs }
 }
 
+// A second copy of `Filter.matches`, so that the claim doesn't share a slip with it.
 spec fn is_asked_for(job: Job, action: Action, kind: Str, filter: Filter) -> Bool {
   job.kind == kind
     and (if action == :park { job.status is :waiting(_) } else { job.status is :parked(_) })

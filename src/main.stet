@@ -1,5 +1,5 @@
 // A job queue that retries failures, and pauses a kind of job while most of its attempts fail.
-// NOTES.md lists the rules that must always hold, and `State.rules` in state.stet enforces them.
+// NOTES.md lists the rules that must always hold, and the files in rules/ enforce them.
 
 import cores
 import settings

@@ -1,4 +1,4 @@
-// What's true of the whole store between changes. The rules in state.stet each look at the rows of
+// What's true of the whole store between changes. The rules in rules/ each look at the rows of
 // one change, and this is what they add up to. None of it runs: a new store is proved to be sound,
 // and the last line of `State.rules` proves that every change leaves it so.
 import ./job { Job, Stage }
