@@ -4,9 +4,7 @@ import settings
 import server/auth
 import server/config
 import server/http { SignedIn }
-import server/verbs
 import ./job { Job }
-import ./strict
 
 pub type Role = producer | worker | operator
 
@@ -46,54 +44,35 @@ pub fn Tokens.sign_in(self, request: http.SignInRequest) -> auth.SignIn<Text> {
 
 fn has_role(caller: SignedIn<Text>, role: Role) -> Bool { caller.role == Int(role) }
 
-// A caller's request is checked after their role, so that one who may not use a route gets 403.
-pub data Asked { request: http.Request }
+// The roles that may use a route.
+pub trait Audience { const roles: List<Role> }
 
-pub check Producer { pub caller: SignedIn<Text> }
+pub type Producers {}
+pub type Workers {}
+pub type Operators {}
+pub type Readers {}
 
-pub Producer is verbs.Caller<Text> {
-  checks = ["producer"]
-  fn admit(take by: SignedIn<Text>, given: Asked, edit _tx: verbs.NoDatabase) -> Producer {
-    if not has_role(by, :producer) { fail error.forbidden() }
-    strict.check_request(given.request)
-    Producer { caller: by }
-  }
+pub Producers is Audience { roles = [:producer] }
+pub Workers is Audience { roles = [:worker] }
+pub Operators is Audience { roles = [:operator] }
+pub Readers is Audience { roles = [:producer, :operator] }
+
+pub const role_names<Who: Audience>: Text = Who.roles.map(role => role.name).join(" or ")
+
+// A caller who has one of the audience's roles. A handler takes one to say who may call it.
+pub check OneOf<Who> { pub caller: SignedIn<Text> }
+
+pub type Producer = OneOf<Producers>
+pub type Worker = OneOf<Workers>
+pub type Operator = OneOf<Operators>
+pub type Reader = OneOf<Readers>
+
+pub fn admit<Who: Audience>(take caller: SignedIn<Text>) -> OneOf<Who> {
+  if not Who.roles.any(role => has_role(caller, role)) { fail error.forbidden() }
+  OneOf { caller }
 }
 
-pub check Worker { pub caller: SignedIn<Text> }
-
-pub Worker is verbs.Caller<Text> {
-  checks = ["worker"]
-  fn admit(take by: SignedIn<Text>, given: Asked, edit _tx: verbs.NoDatabase) -> Worker {
-    if not has_role(by, :worker) { fail error.forbidden() }
-    strict.check_request(given.request)
-    Worker { caller: by }
-  }
-}
-
-pub check Operator { pub caller: SignedIn<Text> }
-
-pub Operator is verbs.Caller<Text> {
-  checks = ["operator"]
-  fn admit(take by: SignedIn<Text>, given: Asked, edit _tx: verbs.NoDatabase) -> Operator {
-    if not has_role(by, :operator) { fail error.forbidden() }
-    strict.check_request(given.request)
-    Operator { caller: by }
-  }
-}
-
-// An operator, or a producer who is asking about a job of their own.
-pub check Reader { pub caller: SignedIn<Text> }
-
-pub Reader is verbs.Caller<Text> {
-  checks = ["producer or operator"]
-  fn admit(take by: SignedIn<Text>, given: Asked, edit _tx: verbs.NoDatabase) -> Reader {
-    if not has_role(by, :producer) and not has_role(by, :operator) { fail error.forbidden() }
-    strict.check_request(given.request)
-    Reader { caller: by }
-  }
-}
-
-pub fn Reader.may_see(self, job: Job) -> Bool {
-  has_role(@caller, :operator) or job.producer == @caller.id
+// A producer sees only its own jobs.
+pub fn may_see(reader: Reader, job: Job) -> Bool {
+  has_role(reader.caller, :operator) or job.producer == reader.caller.id
 }

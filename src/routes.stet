@@ -1,39 +1,39 @@
-// The HTTP API.
+// The HTTP API. A handler's first parameter says who may call it, and the others say all that its
+// route takes.
 import error
 import json { Json, RawJson }
 import settings
 import server/http { Created, Reply, Request, Response }
 import server/rules
 import server/saved_state { Tx }
-import server/verbs { Verbs }
 import ./access { Operator, Producer, Reader, Worker }
 import ./batches { Filter }
 import ./job { KindName, Outcome, Stage }
 import ./picking
 import ./queue { NewJob, Report, ServerStart }
 import ./state { State, database }
-import ./strict
+import ./strict { NoFields }
 import ./views { AttemptView, JobView, KindView, Page, Totals }
 
 pub fn add_routes(edit router: http.Router<Text>) {
-  router.write("POST /jobs", submit)
-  router.read("GET /jobs/:id", show_job)
-  router.write("POST /claims", claim_job)
-  router.write("PUT /jobs/:id/attempts/:attempt", report)
-  router.read("GET /jobs/:id/attempts", list_attempts)
-  router.write("POST /jobs/:id/park", park)
-  router.write("POST /jobs/:id/revive", revive)
-  router.read("GET /jobs", list_jobs)
-  router.read("GET /kinds", list_kinds)
-  router.read("GET /kinds/:name", show_kind)
-  router.write("POST /kinds/:name/hold", hold)
-  router.write("POST /kinds/:name/release", release)
-  router.read("GET /totals", show_totals)
+  strict.write(edit router, "POST /jobs", submit)
+  strict.read(edit router, "GET /jobs/:id", show_job)
+  strict.write(edit router, "POST /claims", claim_job)
+  strict.write(edit router, "PUT /jobs/:id/attempts/:attempt", report)
+  strict.read(edit router, "GET /jobs/:id/attempts", list_attempts)
+  strict.write(edit router, "POST /jobs/:id/park", park)
+  strict.write(edit router, "POST /jobs/:id/revive", revive)
+  strict.read(edit router, "GET /jobs", list_jobs)
+  strict.read(edit router, "GET /kinds", list_kinds)
+  strict.read(edit router, "GET /kinds/:name", show_kind)
+  strict.write(edit router, "POST /kinds/:name/hold", hold)
+  strict.write(edit router, "POST /kinds/:name/release", release)
+  strict.read(edit router, "GET /totals", show_totals)
 
   // A full batch takes about 150 ms, which is too near the usual limit for a slower machine.
   router.with(http.Options { cpu: 1s }, group => {
-    group.write("POST /kinds/:name/park", park_many)
-    group.write("POST /kinds/:name/revive", revive_many)
+    strict.write(edit group, "POST /kinds/:name/park", park_many)
+    strict.write(edit group, "POST /kinds/:name/revive", revive_many)
   })
 }
 
@@ -71,7 +71,7 @@ fn show_job(reader: Reader, request: Request, id: Str) -> JobView {
 
 pub fn job_for(state: State, reader: Reader, id: Str) -> JobView {
   job = state.jobs.get(id) else fail error.not_found()
-  if not reader.may_see(job) { fail error.not_found() }
+  if not access.may_see(reader, job) { fail error.not_found() }
   JobView { ..views.of_job(id, job), payload: queue.payload_of(state, id) }
 }
 
@@ -128,15 +128,13 @@ fn report(worker: Worker, request: Request, id: Str, attempt: Int, ending: Endin
   })
 }
 
-fn park(operator: Operator, request: Request, id: Str, body: http.Body) -> Response {
-  strict.check_no_fields(body)
+fn park(operator: Operator, request: Request, id: Str, _: NoFields) -> Response {
   database.write(request, operator.caller, (state, tx) => {
     http.json_of(200, views.of_job(id, queue.park(edit state, id, tx.now)))
   })
 }
 
-fn revive(operator: Operator, request: Request, id: Str, body: http.Body) -> Response {
-  strict.check_no_fields(body)
+fn revive(operator: Operator, request: Request, id: Str, _: NoFields) -> Response {
   database.write(request, operator.caller, (state, tx) => {
     http.json_of(200, views.of_job(id, queue.revive(edit state, id, tx.now)))
   })
@@ -189,15 +187,13 @@ fn show_kind(_: Operator, request: Request, name: Str) -> KindView {
   database.read(request, state => views.of_kind(name, error.found(state.kinds.get(name))))
 }
 
-fn hold(operator: Operator, request: Request, name: Str, body: http.Body) -> Response {
-  strict.check_no_fields(body)
+fn hold(operator: Operator, request: Request, name: Str, _: NoFields) -> Response {
   database.write(request, operator.caller, (state, _) => {
     http.json_of(200, views.of_kind(name, queue.set_held(edit state, name, true)))
   })
 }
 
-fn release(operator: Operator, request: Request, name: Str, body: http.Body) -> Response {
-  strict.check_no_fields(body)
+fn release(operator: Operator, request: Request, name: Str, _: NoFields) -> Response {
   database.write(request, operator.caller, (state, _) => {
     http.json_of(200, views.of_kind(name, queue.set_held(edit state, name, false)))
   })

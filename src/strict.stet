@@ -1,14 +1,93 @@
-// Refuses what the library would skip: a name in the query, or a body, that a route doesn't take.
-// Whoever sent it may have meant it as a filter, and would then act on more jobs than they knew.
+// Adds routes that take only what their handlers' parameters name. The library would skip any other
+// name in the query, or a body. But whoever sent it may have meant it as a filter, and would then
+// act on more jobs than they knew.
 import error
+import format
 import json { Json }
+import serving
 import url
-import server/http { Request }
+import server/http { Input, Reply, Request, SignedIn }
+import server/marks
+import server/verbs { Route, Verbs }
+import ./access { Audience, OneOf }
 
-// Each kind of caller in access.stet calls this, so it covers every route but /healthz.
-pub fn check_request(request: Request) {
+// This and `write` stand in for the router's methods, which don't take access.stet's callers.
+pub inline fn read<Who: Audience, Inputs: record of Input + Named, R: Reply>(
+  edit router: http.Router<Text>,
+  route: Route<http.Reads, Text, Checked<Who, Inputs>, Inputs, R>,
+  handler: exposed fn(
+    OneOf<Who>,
+    ..Inputs,
+  ) -> R fails error.Error | json.Error allowing serving.Traceless and marks.InRead,
+) {
+  from handler
+
+  router.read(route, (checked: Checked<Who, Inputs>, ..inputs) => handler(checked.caller, ..inputs))
+}
+
+// The handler has to have a parameter for its body, even if that's `NoFields`.
+pub inline fn write<Who: Audience, Inputs: record of Input + Named, R: Reply>(
+  edit router: http.Router<Text>,
+  route: Route<http.Writes, Text, Checked<Who, Inputs>, Inputs, R>,
+  handler: concurrent fn(OneOf<Who>, ..Inputs) -> R fails error.Error | json.Error,
+) {
+  from handler
+
+  _ = has_body<Inputs>
+  router.write(
+    route,
+    (checked: Checked<Who, Inputs>, ..inputs) => handler(checked.caller, ..inputs),
+  )
+}
+
+// This is worked out as the program is built, so a write that would skip its body doesn't compile.
+const has_body<Inputs: record of Input + Named>: () = require_body<Inputs>()
+
+fn require_body<Inputs: record of Input + Named>() fails Refused {
+  for _part<Parameter> in Inputs {
+    if Parameter.source == :body { return }
+  }
+
+  fail Refused { message: "A write's handler needs a parameter for its body, such as `NoFields`." }
+}
+
+// The names in the query that a handler's parameter reads.
+pub trait Named { const names: List<Str> }
+
+every http.Query is Named {
+  names = format.names_of<Self, http.InQuery>()
+}
+
+every other type is Named {
+  names = []
+}
+
+const query_names<Inputs: record of Input + Named>: List<Str> = {
+  var names = List<Str>()
+  for _part<Parameter> in Inputs { names.extend(Parameter.names) }
+  names
+}
+
+// A caller who may use the route, and whose query has nothing that the handler would skip.
+pub check Checked<Who, Inputs> { caller: OneOf<Who> }
+
+pub data Asked { request: Request }
+
+pub Checked<Who: Audience, Inputs: record of Input + Named> is verbs.Caller<Text> {
+  checks = [access.role_names<Who>]
+  fn admit(
+    take by: SignedIn<Text>,
+    given: Asked,
+    edit _tx: verbs.NoDatabase,
+  ) -> Checked<Who, Inputs> {
+    caller = access.admit<Who>(by)  // This is first, so that one who may not use a route gets 403.
+    check_request(given.request, query_names<Inputs>)
+    Checked { caller }
+  }
+}
+
+fn check_request(request: Request, names: [Str]) {
   (_, query) = request.target().cut('?')
-  names = query_names(request.method, request.route())
   if not url.parse_query(query else "").all(param => names.has(param.name)) {
     fail error.bad_request("The query has a name that this route doesn't take.")
   }
@@ -19,18 +98,20 @@ pub fn check_request(request: Request) {
   }
 }
 
-table query_names(method: Str, route: Str) -> [Str] {
-  "GET" or "HEAD" | "/jobs"                          => ["cursor", "limit", "state", "kind"]
-  "GET" or "HEAD" | "/jobs/:id/attempts" or "/kinds" => ["cursor", "limit"]
-  _               | _                                => []
-}
+// The body of a POST that takes nothing in it.
+pub type NoFields {}
 
-data NoFields is Json {}
+data EmptyObject is Json {}
 
-// For a POST that takes nothing in its body.
-pub fn check_no_fields(body: http.Body) {
-  if body.bytes.is_empty() { return }
-  _ = json.decode_strict<NoFields>(body.bytes) catch _ {
-    fail error.bad_request("The body has to be empty or \{}.")
+pub NoFields is Input {
+  source = :body
+  fn read(request: Request, _name: Str) -> NoFields {
+    sent = request.any_sent()
+    if sent.body().is_empty() { return NoFields {} }
+    _ = json.decode_strict<EmptyObject>(sent.body()) catch _ {
+      fail error.bad_request("The body has to be empty or \{}.")
+    }
+
+    NoFields {}
   }
 }
