@@ -1,19 +1,41 @@
 # Background jobs with retries
 
-An HTTP job queue that retries failures with growing delays, pauses a kind of job when most of its
-attempts fail, and reopens it through trial jobs.
+This is a server that keeps a queue of slow chores, such as sending mail, so that a web application
+doesn't have to do them while its users wait. The application hands each chore in over HTTP, and
+other programs fetch the chores and do them. The server tries a failed chore again later, with
+growing delays. If most chores of one sort are failing, it stops handing those out until one works.
+
+## The main ideas
+- A **job** is one chore. Its **payload** is any JSON that says what to do, and its **kind** is a name
+  for that sort of chore, such as `mail`.
+- A **producer** is a program that submits jobs. A **worker** is one that does them. An **operator**
+  is a person who watches the queue, and steps in when something goes wrong.
+- A worker **claims** a job, which begins an **attempt** at it. The worker gets a **lease**, which is
+  the right to run that job until a set time. Before then, it has to **report** a success, a
+  temporary failure or a permanent failure. A job's **history** has a row for each attempt that ended.
+- Every job is **waiting**, **running**, **done** or **parked**. A waiting job is **ready** unless it's
+  waiting out a delay after a failure. A parked job is one that the server has stopped trying, and it
+  stays parked until an operator **revives** it.
+- The server **pauses** a kind when most of its recent attempts have failed. It then hands out only
+  one job of that kind at a time, as a **trial**, and **reopens** the kind when a trial succeeds.
+- An operator can **hold** a kind, which stops it from handing out any job until it's **released**.
 
 ## Running it
-Build it with `stet build`, which writes tmp/main. Each role needs a list of `name:token` pairs,
-separated by commas. Use random tokens of at least 16 bytes, and give no name or token two roles.
+Build the server with `stet build`, which writes tmp/main. Each of the three roles needs a list of
+`name:token` pairs, separated by commas. Use random tokens of at least 16 bytes, and give no name or
+token two roles.
 
     export PRODUCER_TOKENS=shop:producer-token-change-me
     export WORKER_TOKENS=wes:worker-token-change-me
     export OPERATOR_TOKENS=olga:operator-token-change-me
     tmp/main
 
-It listens on `HOST` and `PORT` (127.0.0.1:8080), and keeps its data in the folder `DATA` (data).
-A write is on disk before it's answered. In another shell, take a job from start to finish:
+The server listens on `HOST` and `PORT` (127.0.0.1:8080), and keeps its data in the folder `DATA`
+(data). Each change is on disk before it's answered.
+
+In another shell, take a job from start to finish. The first line defines `as`, which sends a request
+with one role's token. A producer then submits a job, a worker claims it and reports that attempt 1
+succeeded, and an operator reads its history and the counts.
 
     as() { curl -s --oauth2-bearer $1-token-change-me "127.0.0.1:8080$2" "${@:3}"; echo; }
     id=$(as producer /jobs --json '{"kind":"mail","payload":{"to":"ann"}}' | cut -d'"' -f4)
@@ -22,18 +44,47 @@ A write is on disk before it's answered. In another shell, take a job from start
     as operator /jobs/$id/attempts
     as operator /totals
 
-On an older program's data, the first start builds indexes. That needs room on the disk, and up to
-about 6 seconds for 300,000 jobs. Jobs from before `unique_key` have none, and kinds from before holds
-aren't held. The older program may not open the data once this one has used it, and won't once a job
-has a `unique_key`, so take a backup first.
+The last reply is `{"submitted":1,"counts":{"waiting":0,"running":0,"done":1,"parked":0}}`.
+
+## Retries and pauses
+- **Order.** A claim gets the ready job with the highest priority. Of equals, it gets the one that has
+  been ready longest.
+- **Retries.** After a temporary failure a job waits 10 seconds, then twice as long each time, up to
+  an hour. Each failure uses up one of its attempts, of which it has five unless its producer says
+  otherwise. It's parked when they are used up, or at once by a permanent failure.
+- **Leases.** A lease can't be extended. If it runs out, which is called an **expiry**, the server takes
+  the job back as a temporary failure, and a late report gets 409. The job may then run again while
+  its first worker is still busy, so make chores safe to repeat.
+- **Pauses.** A failure pauses its kind if more than half of the kind's **recent attempts** have failed.
+  Those are the last 20 that ended in the past hour, and there have to be at least 10.
+- **Trials.** After 30 seconds, one job goes out alone, as a trial. If it succeeds, the kind reopens
+  with no recent attempts. If not, the next trial is due 30 seconds later. A pause's first trial,
+  third and so on go to the newest ready job that has never been attempted, whatever its priority.
+  The others go to the job that has been ready longest, and so do those if there's no such job.
+
+An attempt is **excused** when something other than its job may be to blame. It uses up none of the
+job's attempts, and isn't one of its kind's recent attempts. If it fails temporarily, the job still
+waits, but its later delays don't grow. These attempts are excused:
+- A trial is excused, and so is any attempt that overlaps a pause or a hold, even if it ends afterward.
+- An attempt is excused if an operator parks its job while it runs.
+- An attempt is excused for **downtime** if its lease has already run out when the server starts. A
+  lease that still has time at the start, however little, is an ordinary one.
+- An attempt is excused as a **late expiry** if it's taken back 30 seconds or more after its lease's
+  time was up. The cause may be a disk that refused writes, a frozen process or a clock set forward.
+  A shorter fault can still cost a job an attempt, or pause its kind, even if its worker tried to
+  report a success.
+
+A trial that ends in any way but a success is a failed trial, whatever else excuses it.
 
 ## The API
+Each request has its caller's token in an `Authorization: Bearer` header, and any body is JSON.
+
 | Request | Who | What it does |
 |-|-|-|
-| `POST /jobs` | producer | Submits `kind` and `payload` (any JSON). It may have `priority` (0 to 100, highest first, default 50), `max_attempts` (1 to 100, default 5) and `unique_key` (1 to 200 bytes). It's 201 with a new job, or 200 with one that was waiting (The two keys, below) |
+| `POST /jobs` | producer | Submits `kind` and `payload` (any JSON). It may have `priority` (0 to 100, highest first, default 50), `max_attempts` (1 to 100, default 5) and `unique_key` (1 to 200 bytes). It's 201 with a new job, or 200 if a job is already waiting with that `unique_key` (Avoiding duplicates, below) |
 | `GET /jobs/ID` | its producer, operator | Shows a job, with its payload |
 | `POST /claims` | worker | Claims one job of up to 100 `kinds`, for `lease_seconds` (up to a day, default 300). It's 204 if none can go out |
-| `PUT /jobs/ID/attempts/N` | its worker | Reports an `outcome` of `success`, `temporary_failure` or `permanent_failure`, with an optional `message`, in which each lone half of a surrogate pair becomes U+FFFD. N is the claim's `lease.attempt` |
+| `PUT /jobs/ID/attempts/N` | its worker | Reports an `outcome` of `success`, `temporary_failure` or `permanent_failure`, with an optional `message`. N is the claim's `lease.attempt` |
 | `GET /jobs/ID/attempts` | operator | Lists the attempts that have ended |
 | `GET /jobs?state=S&kind=K` | operator | Lists the jobs that are `waiting`, `running`, `done` or `parked`. `kind` is optional |
 | `POST /jobs/ID/park` | operator | Parks a waiting or running job. Any other gets 409 `not_parkable` |
@@ -46,10 +97,8 @@ has a `unique_key`, so take a backup first.
 
 A list is `{"items":[…],"next":"…"}`. Pass `next` back as `cursor` until it's missing, and set the
 page's size with `limit` (up to 500). An error is `{"error":"code","message":"…"}`. A body may take
-256 KiB. To retry a submission or a claim safely, send it with an `Idempotency-Key` header, which is
-remembered for a day. Use a new key for each poll. A claim that's sent again gets the same lease for
-as long as that lasts, and 409 `lease_ended` once it has run out or been reported on. A report can
-simply be sent again, and then gets the job as it is now. It ignores any `Idempotency-Key`.
+256 KiB. If a report's message was cut inside an emoji, each lone half of a surrogate pair becomes
+U+FFFD.
 
 A query name that its route doesn't take gets 400, and nothing changes. Lists take `cursor` and `limit`,
 and `GET /jobs` also takes `state` and a `kind` that isn't empty. No other route takes any, though
@@ -57,12 +106,16 @@ and `GET /jobs` also takes `state` and a `kind` that isn't empty. No other route
 body is empty or `{}`, and so does a `GET` with a filter in its body. A caller who may not use the
 route gets 401 or 403 first.
 
-When the disk is full, submissions, claims and operators' changes get 507. Running jobs still end, by
-a report or by their lease running out, for as long as the store's reserve lasts. But a report whose
-`message` is over 500 bytes may get 507, so send it again with a shorter one. A submission that matches
-a waiting job has nothing to save, so it can still get 200, unless it has an `Idempotency-Key`.
+## Avoiding duplicates
+To send a request again safely, as after a timeout, give it an `Idempotency-Key` header with a value
+of your choice. The server remembers the key for a day, and answers a repeat with its first reply.
+- A worker should use a new key for each claim, since even a 204 is remembered. A repeated claim gets
+  the same lease for as long as that lasts, and 409 `lease_ended` once it has ended.
+- A report needs no key, and ignores any. It can simply be sent again, and then gets the job as it is
+  now.
 
-## The two keys
+A submission can also name its chore with a `unique_key`. The two keys do different jobs:
+
 | | `Idempotency-Key` header | `unique_key` field |
 |-|-|-|
 | Use it when | you may send one request again, as after a timeout | several requests ask for one chore, and one run will do |
@@ -91,39 +144,17 @@ exactly that key, ready or not. Here the second gets the first one's job:
   submission then gets the earliest submitted.
 - A job has its `unique_key` wherever it's shown. If the field is missing or `null`, the job has none.
 
-## Retries and pauses
-- **Retries.** After a temporary failure a job waits 10 seconds, then twice as long each time, up to
-  an hour. It's parked when its attempts are used up, or at once by a permanent failure.
-- **Leases.** A lease that runs out is a temporary failure, and a late report gets 409. The job may
-  then run again while its first worker is still busy, so make chores safe to repeat.
-- **Pauses.** A failure pauses its kind if more than half of the kind's recent attempts have failed.
-  Those are the last 20 that ended in the past hour, and there have to be at least 10.
-- **Trials.** After 30 seconds, one job goes out alone, as a trial. If it succeeds, the kind reopens
-  with a clean record. If not, the next trial is due 30 seconds later. A pause's first trial, third
-  and so on go to the newest ready job that has never been attempted, whatever its priority. The
-  others go to the job that has been ready longest, and so do those if there's no such job.
-- **Excused attempts.** A trial, or any attempt that overlaps a pause or a hold, costs its job no
-  attempt. If it fails temporarily, the job still waits, but its later delays don't grow.
-- **Downtime.** An attempt whose lease has already run out when the server starts is excused too, and
-  isn't one of its kind's recent attempts. If it was a trial, it's a failed one. A lease that still
-  has time at the start, however little, is an ordinary one.
-- **Late expiries.** An attempt that's taken back 30 seconds or more after its lease's time was up is
-  treated as one that ran out in downtime, whatever the cause: a disk that refused writes, a frozen
-  process or a clock set forward. One that's any less late is an ordinary expiry. So a shorter fault
-  can still cost a job an attempt, or pause its kind, even if its worker tried to report a success.
-
 ## In an incident
 - **Holding a kind.** A held kind hands out nothing, not even a trial. Submissions, reports, expiries
-  and revivals go on. An attempt that overlaps a hold is excused, even if it ends after the release,
-  and isn't one of its kind's recent attempts. A hold isn't a pause, and leaves one as it was. A trial
-  that's already out ends as usual, so it can reopen the kind, which stays held.
-- **Parking a job.** It keeps its `attempts_left`, its `parked_for` is `operator`, and it's revived
-  like any other. A waiting job's history gets no row.
+  and revivals go on. A hold isn't a pause, and leaves one as it was. A trial that's already out ends
+  as usual, so it can reopen the kind, which stays held.
+- **Parking a job.** The job is then *parked for `operator`*, which is what its `parked_for` says. It
+  keeps its `attempts_left`, and it's revived like any other. A waiting job's history gets no row.
 - **Parking a running job ends its lease early.** The attempt gets an excused row with the outcome
-  `stopped`, and its worker's report gets 409 `attempt_ended`. It isn't one of the kind's recent
-  attempts, but a stopped trial is a failed one, so this frees a kind whose trial worker has died.
-  Nothing tells the worker. As after an expiry, the job no longer counts as out, though its worker may
-  still be busy. So the next trial, or the same job once it's revived, can run alongside it.
+  `stopped`, and its worker's report gets 409 `attempt_ended`. A stopped trial is a failed one, so
+  this frees a kind whose trial worker has died. Nothing tells the worker. As after an expiry, the job
+  no longer counts as out, though its worker may still be busy. So the next trial, or the same job
+  once it's revived, can run alongside it.
 - **Many jobs at once.** `POST /kinds/K/park` parks waiting jobs, ready or not, and leaves running
   ones alone. `POST /kinds/K/revive` revives parked ones. A call changes at most 1,000, the earliest
   submitted first, and all of them or none. It replies `{"changed":N,"more":B}`, where `more` says
@@ -186,34 +217,60 @@ put them back in line. `batch` has to be as it was, so that later jobs stay as t
     while as operator /kinds/mail/revive --json "{$batch}" | grep '"more":true'; do :; done
     as operator /kinds/mail
 
+## A full disk, and upgrades
+When the disk is full, submissions, claims and operators' changes get 507. The server keeps a little
+room in **reserve**. For as long as that lasts, running jobs still end, by a report or by an expiry. But
+a report whose `message` is over 500 bytes may get 507, so send it again with a shorter one. A
+submission that matches a waiting job has nothing to save, so it can still get 200, unless it has an
+`Idempotency-Key`.
+
+On data from an older version of this program, the first start may have to build indexes. That needs
+room on the disk, and up to about 6 seconds for 300,000 jobs. Jobs from before `unique_key` have none,
+and kinds from before holds aren't held. The older version may not open the data once this one has
+used it, and won't once a job has a `unique_key`, so take a backup first.
+
 ## Limits to plan for
 - **A good job can still wait long.** No rule can tell which jobs are good. One gets an early trial
   only while it's the newest untried job. If hopeless ones keep arriving after it, or it has been
   attempted before, it waits its turn by age, however urgent it is. That takes up to two trials, or
   a minute plus the time that they run, for each job that has been ready longer. And once a kind
   reopens, its hopeless jobs can pause it again, until an operator parks them.
+- **A broken waiting job swallows a corrected submission** with its `unique_key`. Clearing the batch
+  then parks the only job for that chore. So park the broken jobs first, and then submit their keys
+  again.
+- **A worker's faults count against jobs.** A claim whose reply is never read can cost an attempt, and
+  one broken worker can pause a healthy kind.
 - **Claims wait for a call for many jobs.** A full one takes about 0.15 seconds behind 300,000 jobs.
   That grows with how many producers and different counts of `attempts` the kind's jobs have, and was
   up to about half a second with 2,000 producers, or 0.7 if every job has a 200-byte `unique_key`.
+  The call can get 422 as a kind nears 100,000 different pairs of producer and `attempts`.
 - **A hold lasts until it's released,** and the kind's waiting jobs pile up meanwhile.
 - **Each paused kind can tie up one worker.** A trial is as urgent as its kind's most urgent ready
   job, so slow trials can keep a worker from its healthy kinds for a whole outage. Run more workers
   than you have kinds that may be paused at once.
 - **A wrong clock can strand jobs.** Times are dates on the machine's clock. If it's briefly a year
   fast, the jobs, leases and pauses from that time are stuck for a year. An operator can free a job
-  or a lease by parking and reviving the job, but can't bring a pause's next trial forward.
+  or a lease by parking and reviving the job, but can't bring a pause's next trial forward. A
+  stranded job also takes later submissions with its `unique_key`. And a clock that's briefly days
+  fast makes the server forget `Idempotency-Key`s.
 - **Producers share the kinds.** Any of them can pause a kind for all, or use up the 10,000 kinds
   for good, as by putting an id in each name. Give tokens only to producers that trust each other.
 - **The data only grows.** Finished jobs are kept, and each failed trial adds a row to a history.
+- **The log doesn't name the kind** that an operator held, released or parked.
+- **A `cursor` that the server never gave can get the first page.**
 
 ## What's proved, and what's tested
-The proofs take the store's library on trust, and "now" is the date on the machine's clock. They
-don't rule out a request being refused for a full disk or for taking too long, or a panic, which saves
-nothing and gets 500.
+What's **proved** holds for every input, and `stet prove` checks that. What's **only tested** has been
+tried on the cases that `stet test --scripts` runs.
+
+The proofs take on trust the **store**, which is Stet's library for saving data. Their "now" is the date
+on the machine's clock. They don't rule out a request being refused for a full disk or for taking too
+long. Nor do they rule out a **panic**, where a failed check inside the server ends one request, which
+saves nothing and gets 500.
 
 ### Proved of every change
-No route or background task can break these (`State.rules` in src/state.stet). They are also checked
-before each change is saved.
+No route or background task can break these (src/rules/). They are also checked before each change is
+saved.
 - **Jobs.** No job is removed. Each is saved with a payload, and neither that nor its kind, priority,
   `max_attempts`, `unique_key`, producer or time of submission ever changes. It starts only when it's
   waiting and its delay is over, and one that's done never changes.
@@ -266,7 +323,7 @@ return, is only tested. So it isn't proved that a kind which mostly fails does g
 - A report from a lease's worker that comes in time is taken, with its outcome and message. No other
   report changes anything.
 - An attempt that isn't excused starts a pause just when the numbers above say so. A reopened kind
-  has a clean record, and attempts from before the pause don't count against it.
+  has no recent attempts, and attempts from before the pause don't count against it.
 - Any kind that exists can be held or released. Any waiting or running job can be parked, and no other.
   Any parked job can be revived.
 - A call for many jobs changes at most 1,000, and the kind's count of parked jobs moves by its
@@ -297,9 +354,10 @@ These rules are checked too:
   waiting jobs that picked it.
 
 ### Only tested
+No proof covers any of these:
 - Which job goes next, as for an odd-numbered trial, that a job which can go out does, and that a
   lease which has run out is taken back promptly. The tests compare the queue with a plain model,
-  and run scenes on the server.
+  and run the server on a simulated network, disk and clock.
 - That a submission finds a waiting job with its `unique_key` if there is one, and the earliest.
 - That a submission and a trial's claim are quick behind 300,000 jobs, and that parking or reviving
   them holds up no claim for a second (slow/backlog.py, which is run by hand).
