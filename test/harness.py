@@ -54,6 +54,7 @@ def start(environment, log_path):
     for _ in range(600):
         try:
             call("olga", "GET", "/totals")
+            this_thread.connection.close()  # It might be idle for longer than the server allows.
             return server
         except ConnectionError:
             time.sleep(0.05)
